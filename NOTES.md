@@ -1,0 +1,15 @@
+# Notes
+
+## Open questions about the spec
+- **What is a detour's length?** The spec doesn't say whether edges have costs. Here each has one, which is 1 unless it's given, and lengths are reported both in hops and in cost. A detour is the whole way from a node to the root on a color that survives.
+- **Must detours be as short as possible?** The spec only asks how long they are. The package tries to keep them short and promises no bound. Neither color has to be a shortest path.
+
+## Rules that must always hold
+1. Every node that's connected to the root has a red and a blue next hop, and following either color takes it to the root, over real edges and without a loop.
+2. A node's red and blue paths share only the nodes and edges that all its paths to the root must use.
+3. After any single failure, every node that's still connected has a working color.
+4. A color is said to survive a failure exactly when its path avoids that failure.
+5. A reported length is the true length of that path.
+
+## Other rules
+- The same node count, root and edges, in the same order, always give the same trees, so routers that each compute them agree.
