@@ -1,0 +1,13 @@
+// The words that the other modules share: edges, hops and paths.
+
+// Joins nodes a and b, in both directions. An edge's number is its index in the list of edges.
+pub data Edge { a: Int, b: Int, cost: u32 = 1 }
+
+// One step of a path: cross this edge, and arrive at this node.
+pub data Hop { node: Size, edge: Size }
+
+pub data Length { hops: Size, cost: Int }
+
+pub fn Edge.joins(self, one: Int, other: Int) -> Bool {
+  (@a == one and @b == other) or (@a == other and @b == one)
+}

@@ -1,0 +1,23 @@
+// 0 - 3 - 1, with 2 hanging from 3 as well, and 4 by itself.
+fn sample() -> Tree {
+  edges = [Edge { a: 0, b: 3, cost: 5 }, Edge { a: 3, b: 1, cost: 7 }, Edge { a: 2, b: 3 }]
+  Tree.new(edges, [
+    none,
+    Hop { node: 3, edge: 1 },
+    Hop { node: 3, edge: 2 },
+    Hop { node: 0, edge: 0 },
+    none,
+  ])
+}
+
+test "a path follows the next hops to their end" {
+  tree = sample()
+  expect tree.path(1) == [Hop { node: 3, edge: 1 }, Hop { node: 0, edge: 0 }]
+  expect tree.path(0).is_empty() and tree.path(4).is_empty()
+}
+
+test "a length counts the hops and adds up their costs" {
+  tree = sample()
+  expect tree.lengths.map(length => (length.hops, length.cost))
+    == [(0, 0), (2, 12), (2, 6), (1, 5), (0, 0)]
+}
