@@ -21,3 +21,23 @@ test "a length counts the hops and adds up their costs" {
   expect tree.lengths.map(length => (length.hops, length.cost))
     == [(0, 0), (2, 12), (2, 6), (1, 5), (0, 0)]
 }
+
+// The test below takes cubic time.
+type Picks = List<u8> where it.size <= 60
+
+test "a path passes the nodes that are on it, and no others" (picks: Picks) {
+  // Each node leads to a later one, or to none.
+  var next = List<Hop?>()
+  for node, pick in picks {
+    parent = node + 1 + Int(pick) % 4
+    next.push(if parent < picks.size { Hop { node: parent, edge: 0 } } else { none })
+  }
+
+  tree = Tree.new([Edge { a: 0, b: 0 }], next)
+  for from in 0..picks.size {
+    path = tree.path(from)
+    for node in 0..picks.size {
+      expect tree.passes(from, node) == (node == from or path.any(hop => hop.node == node))
+    }
+  }
+}
