@@ -1,4 +1,6 @@
-// The words that the other modules share: edges, hops and paths.
+// The words that the other modules share: colors, edges, hops and paths.
+
+pub type Color = red | blue
 
 // Joins nodes a and b, in both directions. An edge's number is its index in the list of edges.
 pub data Edge { a: Int, b: Int, cost: u32 = 1 }

@@ -1,0 +1,28 @@
+// Where each node sits in the order that both trees come from.
+//
+// A block is a largest part of the network that no single failure can split, or else a bridge. Its
+// gate is its node that's nearest the root, and every path from the block to the root passes it.
+// The block's other nodes are put in order. Red hops go down that order and blue hops go up, and
+// both end at the gate, so within a block a node's two paths can't meet.
+import ./network { Color, Hop }
+
+// A next hop, and the cost of following its color as far as the gate.
+pub data Way { hop: Hop, cost: Int }
+
+// The root has no seat, and nor does a node that's cut off from it. A gate's seat is in an earlier
+// block, and has a lower rank than the nodes behind it.
+pub data Seat { gate: Size, rank: Size, red: Way, blue: Way }
+
+pub fn Seat.way(self, color: Color) -> edit Way {
+  match color {
+    :red => @red
+    :blue => @blue
+  }
+}
+
+// What it costs to follow a color to the gate, from the gate itself or from a node behind it.
+pub fn cost_to_gate(seats: [Seat?], gate: Size, from: Size, color: Color) -> Int {
+  if from == gate { return 0 }
+  seat = seats[from] else panic("a node behind a gate has a seat")
+  seat.way(color).cost
+}
