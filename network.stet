@@ -10,6 +10,10 @@ pub data Hop { node: Size, edge: Size }
 
 pub data Length { hops: Size, cost: Int }
 
-pub fn Edge.joins(self, one: Int, other: Int) -> Bool {
+internal fn Edge.is_within(self, node_count: Size) -> Bool {
+  0 <= @a < node_count and 0 <= @b < node_count
+}
+
+internal fn Edge.joins(self, one: Int, other: Int) -> Bool {
   (@a == one and @b == other) or (@a == other and @b == one)
 }

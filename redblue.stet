@@ -1,4 +1,86 @@
 // Gives every node of a network two next hops toward a root, a red one and a blue one, whose paths
 // share no point of failure unless the network makes that unavoidable.
+//
+//     trees = Trees.new(3, [Edge { a: 0, b: 1 }, Edge { a: 1, b: 2 }, Edge { a: 2, b: 0 }], root: 0)
+//     hop = trees.next_hop(1, :red)
+//
+// Nodes are numbered from 0, and an edge's number is its index in the list of edges.
 
 pub module
+
+import graph
+import ./cycles { shortest_tree }
+import ./ears { seat_nodes }
+import ./network
+import ./tree { Tree }
+
+pub type Color = network.Color
+pub type Edge = network.Edge
+pub type Hop = network.Hop
+
+// The limit of the graph package, which finds the shortest paths.
+const max_count = 1 << 30
+
+// `bad_edge` has the number of the first edge with an end that isn't a node.
+pub type Problem = bad_root(Int) | bad_edge(Int) | too_large
+
+Problem is Shown {
+  fn text(self) -> Text {
+    match self {
+      :bad_root(root) => "the root, {root}, isn't one of the nodes"
+      :bad_edge(edge) => "edge {edge} has an end that isn't one of the nodes"
+      :too_large => "the network has more than {max_count} nodes or edges"
+    }
+  }
+}
+
+pub type Trees {
+  pub readonly node_count: Size,
+  pub readonly root: Size,
+  pub readonly edges: List<Edge>,
+  red: Tree,
+  blue: Tree,
+}
+
+// Edges may be parallel or join a node to itself, and nodes may be cut off from the root.
+pub fn Trees.new(node_count: Size, edges: [Edge], root: Int) -> Trees fails Problem {
+  if node_count > max_count or edges.size > max_count { fail :too_large }
+  if not 0 <= root < node_count { fail :bad_root(root) }
+  if edges.find_where(edge => not edge.is_within(node_count)) is some(edge) { fail :bad_edge(edge) }
+
+  links = graph.Network.undirected(node_count, edges.map(edge => (edge.a, edge.b)))
+    else panic("the sizes and the edges were checked")
+  shortest = shortest_tree(links, edges, root)
+  seats = seat_nodes(edges, shortest, root)
+  red = Tree.new(edges, seats.map(seat => seat?.red.hop))
+  blue = Tree.new(edges, seats.map(seat => seat?.blue.hop))
+  Trees { node_count, root, edges, red, blue }
+}
+
+fn Trees.tree(self, color: Color) -> read Tree {
+  match color {
+    :red => @red
+    :blue => @blue
+  }
+}
+
+// Whether the node has a path to the root while nothing has failed.
+pub fn Trees.is_connected(self, node: Size) -> Bool {
+  require node < @node_count
+
+  node == @root or @red.next[node] is not none
+}
+
+// Returns none for the root, and for a node that isn't connected.
+pub fn Trees.next_hop(self, node: Size, color: Color) -> Hop? {
+  require node < @node_count
+
+  @tree(color).next[node]
+}
+
+// All the hops from the node to the root. Returns none for a node that isn't connected.
+pub fn Trees.path(self, node: Size, color: Color) -> List<Hop>? {
+  require node < @node_count
+
+  if @is_connected(node) { @tree(color).path(node) } else { none }
+}

@@ -1,0 +1,81 @@
+// The rules of NOTES.md, checked the slow and obvious way: break each thing, and search what's
+// left.
+import redblue { Color, Edge, Hop, Trees }
+
+pub data Network { node_count: Size, edges: List<Edge>, root: Size = 0 }
+
+pub fn network_of(node_count: Size, pairs: [(Int, Int)]) -> Network {
+  Network { node_count, edges: pairs.map(((a, b)) => Edge { a, b }) }
+}
+
+pub fn Network.trees(self) -> Trees { Trees.new(@node_count, @edges, @root) }
+
+type Failure = node(Size) | edge(Size)
+
+fn Network.failures(self) -> List<Failure> {
+  List<Failure>.filled_by(@node_count, node => :node(node))
+    + List<Failure>.filled_by(@edges.size, edge => :edge(edge))
+}
+
+// The cost of each node's cheapest path to the root, if it has one.
+fn Network.distances(self, failure: Failure?) -> List<Int?> {
+  var distances = List<Int?>.filled(@node_count, none), has_changed = true
+  if failure != :node(@root) { distances[@root] = 0 }
+  while has_changed {
+    has_changed = false
+    for index, edge in @edges {
+      for (from, to) in [(edge.a, edge.b), (edge.b, edge.a)] {
+        rest = distances[to] else continue
+        if failure == :edge(index) or failure == :node(from) { continue }
+        if distances[from] is some(known) and known <= rest + edge.cost { continue }
+        distances[from] = rest + edge.cost
+        has_changed = true
+      }
+    }
+  }
+
+  distances
+}
+
+fn uses_part(from: Size, path: [Hop], part: Failure) -> Bool {
+  part == :node(from) or path.any(hop => part == :node(hop.node) or part == :edge(hop.edge))
+}
+
+// Follows the next hops as a packet would.
+fn Network.follow(self, trees: Trees, from: Size, color: Color) -> List<Hop> {
+  var path = List<Hop>(), at = from
+  while trees.next_hop(at, color) is some(hop) {
+    edge = @edges[hop.edge]
+    expect (edge.a, edge.b) == (at, hop.node) or (edge.b, edge.a) == (at, hop.node)
+    expect not uses_part(from, path, :node(hop.node))
+    path.push(hop)
+    at = hop.node
+  }
+
+  path
+}
+
+pub fn Network.expect_rules(self) {
+  trees = @trees()
+  distances = @distances(none)
+  paths = List.filled_by(@node_count, node => Color.all.map(color => @follow(trees, node, color)))
+  for node, distance in distances {
+    expect trees.is_connected(node) == (distance is not none)
+    for color in Color.all {
+      path = paths[node][Int(color)]
+      if distance is none {
+        expect path.is_empty() and trees.path(node, color) is none
+      } else {
+        expect (path.last()?.node else node) == @root and trees.path(node, color) == path
+      }
+    }
+  }
+
+  for failure in @failures() {
+    for node, distance in @distances(failure) {
+      if distances[node] is none { continue }
+      is_shared = paths[node].all(path => uses_part(node, path, failure))
+      expect is_shared == (distance is none)
+    }
+  }
+}
