@@ -16,7 +16,11 @@ import ./tree { Tree }
 
 pub type Color = network.Color
 pub type Edge = network.Edge
+pub type Failure = network.Failure
 pub type Hop = network.Hop
+
+// Which of a node's colors still take it to the root.
+pub type Survivors = both | only(Color) | neither
 
 // The limit of the graph package, which finds the shortest paths.
 const max_count = 1 << 30
@@ -83,4 +87,27 @@ pub fn Trees.path(self, node: Size, color: Color) -> List<Hop>? {
   require node < @node_count
 
   if @is_connected(node) { @tree(color).path(node) } else { none }
+}
+
+// Whether the failure is of one of this network's nodes or edges.
+pub fn Trees.has(self, failure: Failure) -> Bool { failure.is_within(@node_count, @edges.size) }
+
+// Whether following this color takes the node to the root in spite of the failure. No color
+// survives the failure of the root, or of the node itself.
+pub fn Trees.survives(self, node: Size, color: Color, failure: Failure) -> Bool {
+  require node < @node_count, @has(failure)
+
+  @is_connected(node) and not @tree(color).meets(@edges, node, failure)
+}
+
+// It's `:neither` only if the node has no path left to the root.
+pub fn Trees.survivors(self, node: Size, failure: Failure) -> Survivors {
+  require node < @node_count, @has(failure)
+
+  match (@survives(node, :red, failure), @survives(node, :blue, failure)) {
+    (true, true) => :both
+    (true, false) => :only(:red)
+    (false, true) => :only(:blue)
+    (false, false) => :neither
+  }
 }

@@ -26,3 +26,24 @@ test "parallel edges protect each other" {
   trees = Trees.new(2, edges_of([(0, 1), (0, 1)]), 0)
   expect trees.next_hop(1, :red)?.edge != trees.next_hop(1, :blue)?.edge
 }
+
+// A triangle, with node 3 hanging from node 2 by a bridge.
+fn kite() -> Trees { Trees.new(4, edges_of([(0, 1), (1, 2), (2, 0), (2, 3)]), 0) }
+
+test "one color survives a failure that can be avoided" {
+  trees = kite()
+  :only(color) = trees.survivors(3, :edge(2)) else panic("one color should survive")
+  expect trees.next_hop(2, color) == Hop { node: 1, edge: 1 }
+  expect trees.survivors(3, :node(1)) is :only(other) and other != color
+  expect trees.survivors(2, :edge(3)) == :both
+}
+
+test "no color survives the loss of a bridge, a cut node, the node itself or the root" {
+  expect kite().survivors(3, each(Failure.edge(3), :node(2), :node(3), :node(0))) == :neither
+}
+
+test "a failure has to be of something in the network" {
+  trees = kite()
+  expect trees.has(:node(3)) and trees.has(:edge(3))
+  expect not trees.has(:node(4)) and not trees.has(:edge(4))
+}

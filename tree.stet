@@ -1,6 +1,6 @@
 // Next hops that never loop, and the paths that they make. Nothing here knows about colors.
 import graph
-import ./network { Edge, Hop, Length }
+import ./network { Edge, Failure, Hop, Length }
 
 // The nodes are numbered so that those whose paths pass a node get a run of numbers, which is its
 // span. The first of them is the node's own.
@@ -69,6 +69,19 @@ fn place_spans(next: [Hop?], order: [u32], packed: [Span]) -> List<Span> {
 pub fn Tree.passes(self, from: Size, node: Size) -> Bool {
   span = @spans[node]
   span.first <= @spans[from].first < span.first + span.size
+}
+
+// Whether the path that starts at from runs into the failure. It takes constant time.
+pub fn Tree.meets(self, edges: [Edge], from: Size, failure: Failure) -> Bool {
+  match failure {
+    :node(node) => @passes(from, node)
+    :edge(edge) => @leaves(from, edges[edge].a, edge) or @leaves(from, edges[edge].b, edge)
+  }
+}
+
+// Whether the path that starts at from leaves this node by this edge.
+fn Tree.leaves(self, from: Size, node: Size, edge: Size) -> Bool {
+  @next[node]?.edge == edge and @passes(from, node)
 }
 
 pub fn Tree.path(self, from: Size) -> List<Hop> {

@@ -1,6 +1,6 @@
 // The rules of NOTES.md, checked the slow and obvious way: break each thing, and search what's
 // left.
-import redblue { Color, Edge, Hop, Trees }
+import redblue { Color, Edge, Failure, Hop, Trees }
 
 pub data Network { node_count: Size, edges: List<Edge>, root: Size = 0 }
 
@@ -9,8 +9,6 @@ pub fn network_of(node_count: Size, pairs: [(Int, Int)]) -> Network {
 }
 
 pub fn Network.trees(self) -> Trees { Trees.new(@node_count, @edges, @root) }
-
-type Failure = node(Size) | edge(Size)
 
 fn Network.failures(self) -> List<Failure> {
   List<Failure>.filled_by(@node_count, node => :node(node))
@@ -73,9 +71,18 @@ pub fn Network.expect_rules(self) {
 
   for failure in @failures() {
     for node, distance in @distances(failure) {
-      if distances[node] is none { continue }
-      is_shared = paths[node].all(path => uses_part(node, path, failure))
-      expect is_shared == (distance is none)
+      working = Color.all.filter(color => {
+        distances[node] is not none and not uses_part(node, paths[node][Int(color)], failure)
+      })
+
+      // The colors fail together only where every path does.
+      expect working.is_empty() == (distance is none)
+      expect Color.all.filter(color => trees.survives(node, color, failure)) == working
+      expect trees.survivors(node, failure) == match working {
+        [] => :neither
+        [color] => :only(color)
+        else => :both
+      }
     }
   }
 }
