@@ -18,9 +18,14 @@ pub type Color = network.Color
 pub type Edge = network.Edge
 pub type Failure = network.Failure
 pub type Hop = network.Hop
+pub type Length = network.Length
 
 // Which of a node's colors still take it to the root.
 pub type Survivors = both | only(Color) | neither
+
+// A node's whole way to the root on one color. `extra_cost` is how much more that costs than the
+// node's cheapest path did before anything failed.
+pub data Detour { color: Color, length: Length, extra_cost: Int }
 
 // The limit of the graph package, which finds the shortest paths.
 const max_count = 1 << 30
@@ -44,6 +49,7 @@ pub type Trees {
   pub readonly edges: List<Edge>,
   red: Tree,
   blue: Tree,
+  shortest_costs: List<Int>,
 }
 
 // Edges may be parallel or join a node to itself, and nodes may be cut off from the root.
@@ -58,7 +64,8 @@ pub fn Trees.new(node_count: Size, edges: [Edge], root: Int) -> Trees fails Prob
   seats = seat_nodes(edges, shortest, root)
   red = Tree.new(edges, seats.map(seat => seat?.red.hop))
   blue = Tree.new(edges, seats.map(seat => seat?.blue.hop))
-  Trees { node_count, root, edges, red, blue }
+  shortest_costs = shortest.lengths.map(length => length.cost)
+  Trees { node_count, root, edges, red, blue, shortest_costs }
 }
 
 fn Trees.tree(self, color: Color) -> read Tree {
@@ -89,6 +96,20 @@ pub fn Trees.path(self, node: Size, color: Color) -> List<Hop>? {
   if @is_connected(node) { @tree(color).path(node) } else { none }
 }
 
+// The length of that path, in constant time.
+pub fn Trees.length(self, node: Size, color: Color) -> Length? {
+  require node < @node_count
+
+  if @is_connected(node) { @tree(color).lengths[node] } else { none }
+}
+
+// The cost of the node's cheapest path to the root, which needn't follow either color.
+pub fn Trees.shortest_cost(self, node: Size) -> Int? {
+  require node < @node_count
+
+  if @is_connected(node) { @shortest_costs[node] } else { none }
+}
+
 // Whether the failure is of one of this network's nodes or edges.
 pub fn Trees.has(self, failure: Failure) -> Bool { failure.is_within(@node_count, @edges.size) }
 
@@ -110,4 +131,19 @@ pub fn Trees.survivors(self, node: Size, failure: Failure) -> Survivors {
     (false, true) => :only(:blue)
     (false, false) => :neither
   }
+}
+
+// The cheaper of the colors that survive the failure, or red if they cost the same. Returns none
+// only if the node has no path left to the root.
+pub fn Trees.detour(self, node: Size, failure: Failure) -> Detour? {
+  require node < @node_count, @has(failure)
+
+  color: Color = match @survivors(node, failure) {
+    :both => if @blue.lengths[node].cost < @red.lengths[node].cost { :blue } else { :red }
+    :only(survivor) => survivor
+    :neither => return none
+  }
+
+  length = @tree(color).lengths[node]
+  Detour { color, length, extra_cost: length.cost - @shortest_costs[node] }
 }

@@ -47,3 +47,22 @@ test "a failure has to be of something in the network" {
   expect trees.has(:node(3)) and trees.has(:edge(3))
   expect not trees.has(:node(4)) and not trees.has(:edge(4))
 }
+
+test "a detour is measured against the cheapest path before the failure" {
+  trees = Trees.new(
+    3,
+    [Edge { a: 0, b: 1, cost: 2 }, Edge { a: 1, b: 2, cost: 3 }, Edge { a: 2, b: 0, cost: 10 }],
+    0,
+  )
+  expect trees.shortest_cost(1) == 2
+  expect trees.detour(1, :edge(0))
+    is some(Detour { length: Length { hops: 2, cost: 13 }, extra_cost: 11, .. })
+  expect trees.detour(1, :node(2))?.extra_cost == 0
+  expect trees.detour(1, :node(0)) is none
+}
+
+test "costs add up past 32 bits" {
+  cost: u32 = 0xffff_ffff
+  trees = Trees.new(3, [Edge { a: 0, b: 1, cost }, Edge { a: 1, b: 2, cost }], 0)
+  expect trees.length(2, each(Color.all)) == Length { hops: 2, cost: 0x1_ffff_fffe }
+}

@@ -1,6 +1,6 @@
 // The rules of NOTES.md, checked the slow and obvious way: break each thing, and search what's
 // left.
-import redblue { Color, Edge, Failure, Hop, Trees }
+import redblue { Color, Detour, Edge, Failure, Hop, Length, Trees }
 
 pub data Network { node_count: Size, edges: List<Edge>, root: Size = 0 }
 
@@ -53,36 +53,56 @@ fn Network.follow(self, trees: Trees, from: Size, color: Color) -> List<Hop> {
   path
 }
 
+fn Network.length_of(self, path: [Hop]) -> Length {
+  Length { hops: path.size, cost: path.sum(hop => Int(@edges[hop.edge].cost)) }
+}
+
 pub fn Network.expect_rules(self) {
   trees = @trees()
   distances = @distances(none)
   paths = List.filled_by(@node_count, node => Color.all.map(color => @follow(trees, node, color)))
-  for node, distance in distances {
-    expect trees.is_connected(node) == (distance is not none)
-    for color in Color.all {
-      path = paths[node][Int(color)]
-      if distance is none {
-        expect path.is_empty() and trees.path(node, color) is none
-      } else {
-        expect (path.last()?.node else node) == @root and trees.path(node, color) == path
-      }
-    }
-  }
-
+  for node, distance in distances { @expect_paths(trees, node, paths[node], distance) }
   for failure in @failures() {
-    for node, distance in @distances(failure) {
+    for node, distance_left in @distances(failure) {
       working = Color.all.filter(color => {
         distances[node] is not none and not uses_part(node, paths[node][Int(color)], failure)
       })
 
       // The colors fail together only where every path does.
-      expect working.is_empty() == (distance is none)
-      expect Color.all.filter(color => trees.survives(node, color, failure)) == working
-      expect trees.survivors(node, failure) == match working {
-        [] => :neither
-        [color] => :only(color)
-        else => :both
-      }
+      expect working.is_empty() == (distance_left is none)
+      expect_survivors(trees, node, failure, working)
+
+      detours = working.filter_map(color => {
+        length = @length_of(paths[node][Int(color)])
+        Detour { color, length, extra_cost: length.cost - try distances[node] }
+      })
+
+      expect trees.detour(node, failure) == detours.min_by(detour => detour.length.cost)
     }
+  }
+}
+
+fn Network.expect_paths(self, trees: Trees, node: Size, paths: [List<Hop>], distance: Int?) {
+  expect trees.is_connected(node) == (distance is not none)
+  expect trees.shortest_cost(node) == distance
+  for color in Color.all {
+    path = paths[Int(color)]
+    if distance is none {
+      expect path.is_empty()
+        and trees.path(node, color) is none
+        and trees.length(node, color) is none
+    } else {
+      expect (path.last()?.node else node) == @root
+      expect trees.path(node, color) == path and trees.length(node, color) == @length_of(path)
+    }
+  }
+}
+
+fn expect_survivors(trees: Trees, node: Size, failure: Failure, working: [Color]) {
+  expect Color.all.filter(color => trees.survives(node, color, failure)) == working
+  expect trees.survivors(node, failure) == match working {
+    [] => :neither
+    [color] => :only(color)
+    else => :both
   }
 }
