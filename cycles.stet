@@ -14,6 +14,7 @@ pub fn is_cheaper(one: Cycle, other: Cycle) -> Bool {
 }
 
 pub fn shortest_tree(network: graph.Network, edges: [Edge], root: Size) -> Tree {
+  // allow(slow-guard): the list of starts has one item.
   paths = network.shortest_paths([root], edges.map(edge => edge.cost))
   next = List<Hop?>.filled_by(network.graph.node_count, from => {
     (node, edge) = try paths.last_step(from)

@@ -13,6 +13,10 @@ pub type Failure = node(Size) | edge(Size)
 
 pub data Length { hops: Size, cost: Int }
 
+pub fn Color.other(self) -> Color {
+  if self == :red { :blue } else { :red }
+}
+
 internal fn Edge.is_within(self, node_count: Size) -> Bool {
   0 <= @a < node_count and 0 <= @b < node_count
 }

@@ -12,6 +12,7 @@ import graph
 import ./cycles { shortest_tree }
 import ./ears { seat_nodes }
 import ./network
+import ./shortcuts { take_shortcuts }
 import ./tree { Tree }
 
 pub type Color = network.Color
@@ -61,7 +62,8 @@ pub fn Trees.new(node_count: Size, edges: [Edge], root: Int) -> Trees fails Prob
   links = graph.Network.undirected(node_count, edges.map(edge => (edge.a, edge.b)))
     else panic("the sizes and the edges were checked")
   shortest = shortest_tree(links, edges, root)
-  seats = seat_nodes(edges, shortest, root)
+  var seats = seat_nodes(edges, shortest, root)
+  take_shortcuts(links, edges, edit seats)
   red = Tree.new(edges, seats.map(seat => seat?.red.hop))
   blue = Tree.new(edges, seats.map(seat => seat?.blue.hop))
   shortest_costs = shortest.lengths.map(length => length.cost)

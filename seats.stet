@@ -26,3 +26,13 @@ pub fn cost_to_gate(seats: [Seat?], gate: Size, from: Size, color: Color) -> Int
   seat = seats[from] else panic("a node behind a gate has a seat")
   seat.way(color).cost
 }
+
+// Whether a hop of this color, from a node with this seat, keeps to the order.
+pub fn may_hop(seats: [Seat?], from: Seat, to: Size, color: Color) -> Bool {
+  if to == from.gate { return true }
+  seat = seats[to] else return false
+  seat.gate == from.gate and match color {
+    :red => seat.rank < from.rank
+    :blue => seat.rank > from.rank
+  }
+}
