@@ -58,7 +58,7 @@ fn last_before_meeting(tree: Tree, jumps: [Size], from: Size, other: Size) -> Si
 // These are Myers's skew-binary jump pointers: two jumps of the same length merge into one.
 fn jump_pointers(tree: Tree) -> List<Size> {
   var jumps = List<Size>.filled_by(tree.next.size, node => node)
-  for node in parents_first(tree.next) {
+  for node in parents_first(tree.next).nodes {
     parent = tree.next[node]?.node else continue
     near = jumps[parent]
     far = jumps[near]

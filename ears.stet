@@ -37,7 +37,7 @@ pub fn seat_nodes(edges: [Edge], shortest: Tree, root: Size) -> List<Seat?> {
     ring: Ring.new(node_count, root),
   }
 
-  for node in parents_first(shortest.next) {
+  for node in parents_first(shortest.next).nodes {
     if shortest.next[node] is some(hop) and not builder.is_built(node) {
       builder.add_block(node, hop)
     }

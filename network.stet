@@ -31,3 +31,44 @@ internal fn Failure.is_within(self, node_count: Size, edge_count: Size) -> Bool 
     :edge(edge) => edge < edge_count
   }
 }
+
+// The claims of this package are written in terms of these definitions, which are never compiled.
+
+// Whether these hops lead from one node to the other, over edges that exist.
+pub spec fn leads(edges: [Edge], from: Int, hops: [Hop], to: Int) -> Bool {
+  hop = hops.first() else return from == to
+  crosses(edges, from, hop) and leads(edges, hop.node, hops[1..], to)
+}
+
+pub spec fn crosses(edges: [Edge], from: Int, hop: Hop) -> Bool {
+  hop.edge < edges.size
+    and ((edges[hop.edge].a == from and edges[hop.edge].b == hop.node)
+      or (edges[hop.edge].b == from and edges[hop.edge].a == hop.node))
+}
+
+// Whether the node or edge that failed is on the path, counting both its ends.
+pub spec fn runs_into(from: Int, hops: [Hop], failure: Failure) -> Bool {
+  match failure {
+    :node(node) => visits(from, hops, node)
+    :edge(edge) => takes(hops, edge)
+  }
+}
+
+pub spec fn visits(from: Int, hops: [Hop], node: Int) -> Bool {
+  from == node or (hops.size > 0 and visits(hops[0].node, hops[1..], node))
+}
+
+pub spec fn takes(hops: [Hop], edge: Int) -> Bool {
+  hops.size > 0 and (hops[0].edge == edge or takes(hops[1..], edge))
+}
+
+// Whether the path never comes back to a node that it has left.
+pub spec fn is_loop_free(from: Int, hops: [Hop]) -> Bool {
+  hop = hops.first() else return true
+  not visits(hop.node, hops[1..], from) and is_loop_free(hop.node, hops[1..])
+}
+
+pub spec fn cost_of(edges: [Edge], hops: [Hop]) -> Int {
+  hop = hops.first() else return 0
+  (edges.get(hop.edge)?.cost else 0) + cost_of(edges, hops[1..])
+}

@@ -1,6 +1,10 @@
 // Next hops that never loop, and the paths that they make. Nothing here knows about colors.
+part proofs/tree
+
 import graph
-import ./network { Edge, Failure, Hop, Length }
+import ./network {
+  Edge, Failure, Hop, Length, cost_of, crosses, is_loop_free, runs_into, takes, visits,
+}
 
 // The nodes are numbered so that those whose paths pass a node get a run of numbers, which is its
 // span. The first of them is the node's own.
@@ -12,24 +16,70 @@ pub type Tree {
   pub readonly lengths: List<Length>,
   spans: List<Span>,
 }
+  claim counts_hops(@next, @lengths)
+  claim spans_nest(@next, @spans)
 
 // Panics if the hops loop.
 pub fn Tree.new(edges: [Edge], take next: List<Hop?>) -> Tree {
+  claim result.next == old next
+  claim adds_costs(edges, result.next, result.lengths)
+
   order = parents_first(next)
   lengths = measure(edges, next, order)
   spans = place_spans(next, order, pack_spans(next, order))
   Tree { next, lengths, spans }
 }
 
+// `positions` says where each node is in `nodes`.
+pub data Order { nodes: List<u32>, positions: List<Size> }
+
 // Lists the nodes so that each comes after its next hop.
-pub fn parents_first(next: [Hop?]) -> List<u32> {
+pub fn parents_first(next: [Hop?]) -> Order {
+  claim is_parents_first(next, result)
+
   hops = graph.Graph.of(next, (edit out, hop) => if hop is some(step) { out.add(step.node) })
-  hops.reverse_toposort() catch _ { panic("the next hops loop") }
+  nodes = hops.reverse_toposort() catch _ { panic("the next hops loop") }
+  var positions = List<Size>.filled(next.size, 0)
+  for at, node in nodes { positions[node] = at }
+  order = Order { nodes, positions }
+  if not is_parents_first(next, order) { panic("the nodes weren't sorted") }
+  order
 }
 
-fn measure(edges: [Edge], next: [Hop?], order: [u32]) -> List<Length> {
+fn is_parents_first(next: [Hop?], order: Order) -> Bool {
+  order.nodes.size == next.size
+    and order.positions.size == next.size
+    and (every at, node in order.nodes { node < next.size and order.positions[node] == at })
+    and every node, at in order.positions {
+      at < next.size
+        and order.nodes[at] == node
+        and if next[node] is some(hop) {
+          hop.node < next.size and order.positions[hop.node] < at
+        } else {
+          true
+        }
+    }
+}
+
+fn measure(edges: [Edge], next: [Hop?], order: Order) -> List<Length> {
+  proved require is_parents_first(next, order)
+  claim counts_hops(next, result), adds_costs(edges, next, result)
+
   var lengths = List.filled(next.size, Length { hops: 0, cost: 0 })
-  for node in order {
+  for at, node in order.nodes {
+    invariant lengths.size == next.size
+    invariant every other in 0..next.size {
+      if next[other] is some(hop) {
+        if order.positions[other] < at {
+          hop.edge < edges.size
+            and lengths[other].hops == lengths[hop.node].hops + 1
+            and lengths[other].cost == lengths[hop.node].cost + edges[hop.edge].cost
+        }
+      } else {
+        lengths[other].hops == 0 and lengths[other].cost == 0
+      }
+    }
+
     hop = next[node] else continue
     rest = lengths[hop.node]
     lengths[node] = Length { hops: rest.hops + 1, cost: rest.cost + edges[hop.edge].cost }
@@ -39,9 +89,33 @@ fn measure(edges: [Edge], next: [Hop?], order: [u32]) -> List<Length> {
 }
 
 // Sizes each span, and packs it beside its siblings. Each `first` counts from its parent's.
-fn pack_spans(next: [Hop?], order: [u32]) -> List<Span> {
-  var spans = List.filled(next.size, Span { first: 0, size: 1 }), total = 0
-  for node in reverse order {
+fn pack_spans(next: [Hop?], order: Order) -> List<Span> {
+  proved require is_parents_first(next, order)
+  claim spans_pack(next, result)
+
+  var spans = List.filled(next.size, Span { first: 0, size: 1 }), total: Size = 0
+  for at, node in reverse order.nodes {
+    invariant spans.size == next.size and every span in spans { span.size > 0 }
+    invariant every done in 0..next.size {
+      if order.positions[done] >= at {
+        if next[done] is some(hop) {
+          spans[done].first > 0 and end_of(spans[done]) <= spans[hop.node].size
+        } else {
+          end_of(spans[done]) <= total
+        }
+      }
+    }
+
+    invariant every one in 0..next.size {
+      every other in 0..next.size {
+        if order.positions[one] >= at
+            and order.positions[other] >= at
+            and are_siblings(next, one, other) {
+          are_apart(spans[one], spans[other])
+        }
+      }
+    }
+
     size = spans[node].size
     if next[node] is some(hop) {
       spans[node].first = spans[hop.node].size
@@ -56,9 +130,24 @@ fn pack_spans(next: [Hop?], order: [u32]) -> List<Span> {
 }
 
 // Makes each `first` count from 0.
-fn place_spans(next: [Hop?], order: [u32], packed: [Span]) -> List<Span> {
+fn place_spans(next: [Hop?], order: Order, packed: [Span]) -> List<Span> {
+  proved require is_parents_first(next, order), spans_pack(next, packed)
+  claim spans_nest(next, result)
+
   var spans = copy packed
-  for node in order {
+  for at, node in order.nodes {
+    invariant spans.size == next.size
+    invariant every other in 0..next.size {
+      spans[other].size == packed[other].size
+        and spans[other].first
+          == packed[other].first
+            + if order.positions[other] < at and next[other] is some(hop) {
+              spans[hop.node].first
+            } else {
+              0
+            }
+    }
+
     if next[node] is some(hop) { spans[node].first += spans[hop.node].first }
   }
 
@@ -67,15 +156,27 @@ fn place_spans(next: [Hop?], order: [u32], packed: [Span]) -> List<Span> {
 
 // Whether node is on the path that starts at from, counting both ends. It takes constant time.
 pub fn Tree.passes(self, from: Size, node: Size) -> Bool {
+  claim result == @reaches(from, node)
+
   span = @spans[node]
-  span.first <= @spans[from].first < span.first + span.size
+  own = @spans[from].first
+  proof spans_tell_paths(self, from, node)
+  span.first <= own < span.first + span.size
 }
 
 // Whether the path that starts at from runs into the failure. It takes constant time.
 pub fn Tree.meets(self, edges: [Edge], from: Size, failure: Failure) -> Bool {
+  claim if @follows(edges) { result == runs_into(from, @route(from), failure) }
+
   match failure {
-    :node(node) => @passes(from, node)
-    :edge(edge) => @leaves(from, edges[edge].a, edge) or @leaves(from, edges[edge].b, edge)
+    :node(node) => {
+      proof route_visits(self, from, node)
+      @passes(from, node)
+    }
+    :edge(edge) => {
+      proof route_takes(self, edges, from, edge)
+      @leaves(from, edges[edge].a, edge) or @leaves(from, edges[edge].b, edge)
+    }
   }
 }
 
@@ -85,11 +186,75 @@ fn Tree.leaves(self, from: Size, node: Size, edge: Size) -> Bool {
 }
 
 pub fn Tree.path(self, from: Size) -> List<Hop> {
+  claim result == @route(from)
+  claim terminates
+
   var hops = List<Hop>(), at = from
   while @next[at] is some(hop) {
+    invariant hops + @route(at) == @route(from)
+    decreases @depth(at)
+
     hops.push(hop)
     at = hop.node
   }
 
   hops
+}
+
+// The claims above are written in terms of these definitions, which are never compiled.
+
+pub spec fn Tree.step(self, from: Int) -> Hop? {
+  if 0 <= from < @next.size { @next[from] } else { none }
+}
+
+pub spec fn Tree.depth(self, from: Int) -> Int {
+  if 0 <= from < @lengths.size { @lengths[from].hops } else { 0 }
+}
+
+// The hops that you take by following the next hops until there are none.
+pub spec fn Tree.route(self, from: Int) -> [Hop] {
+  decreases @depth(from)
+
+  hop = @step(from) else return []
+  [hop] + @route(hop.node)
+}
+
+pub spec fn Tree.reaches(self, from: Int, node: Int) -> Bool {
+  decreases @depth(from)
+
+  from == node or (@step(from) is some(hop) and @reaches(hop.node, node))
+}
+
+// Whether the path that starts at from leaves this node by this edge.
+pub spec fn Tree.exits(self, from: Int, node: Int, edge: Int) -> Bool {
+  @step(node) is some(hop) and hop.edge == edge and @reaches(from, node)
+}
+
+// Whether each next hop crosses a real edge.
+pub spec fn Tree.follows(self, edges: [Edge]) -> Bool {
+  every node in 0..@next.size {
+    if @next[node] is some(hop) { crosses(edges, node, hop) }
+  }
+}
+
+spec fn counts_hops(next: [Hop?], lengths: [Length]) -> Bool {
+  lengths.size == next.size and every node in 0..next.size {
+    if next[node] is some(hop) {
+      hop.node < next.size and lengths[node].hops == lengths[hop.node].hops + 1
+    } else {
+      lengths[node].hops == 0
+    }
+  }
+}
+
+pub spec fn adds_costs(edges: [Edge], next: [Hop?], lengths: [Length]) -> Bool {
+  lengths.size == next.size and every node in 0..next.size {
+    if next[node] is some(hop) {
+      hop.node < next.size
+        and hop.edge < edges.size
+        and lengths[node].cost == lengths[hop.node].cost + edges[hop.edge].cost
+    } else {
+      lengths[node].cost == 0
+    }
+  }
 }

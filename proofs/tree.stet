@@ -1,0 +1,148 @@
+// Why a tree's spans and lengths tell the truth about its paths.
+part of tree
+
+spec fn end_of(span: Span) -> Int { span.first + span.size }
+
+spec fn are_apart(one: Span, other: Span) -> Bool {
+  end_of(one) <= other.first or end_of(other) <= one.first
+}
+
+// The nodes that have no next hop count as siblings too.
+spec fn are_siblings(next: [Hop?], one: Int, other: Int) -> Bool {
+  0 <= one < next.size
+    and 0 <= other < next.size
+    and one != other
+    and next[one]?.node == next[other]?.node
+}
+
+spec fn siblings_are_apart(next: [Hop?], spans: [Span]) -> Bool {
+  spans.size == next.size and every one in 0..next.size {
+    every other in 0..next.size {
+      if are_siblings(next, one, other) { are_apart(spans[one], spans[other]) }
+    }
+  }
+}
+
+// Each span fits inside its parent's, if it's counted from the start of that.
+spec fn spans_pack(next: [Hop?], spans: [Span]) -> Bool {
+  siblings_are_apart(next, spans) and every node in 0..next.size {
+    spans[node].size > 0
+      and if next[node] is some(hop) {
+        hop.node < next.size
+          and spans[node].first > 0
+          and end_of(spans[node]) <= spans[hop.node].size
+      }
+  }
+}
+
+// Each span lies inside its parent's, after the parent's own number.
+spec fn spans_nest(next: [Hop?], spans: [Span]) -> Bool {
+  siblings_are_apart(next, spans) and every node in 0..next.size {
+    spans[node].size > 0
+      and if next[node] is some(hop) {
+        hop.node < next.size
+          and spans[node].first > spans[hop.node].first
+          and end_of(spans[node]) <= end_of(spans[hop.node])
+      }
+  }
+}
+
+proof fn spans_tell_paths(tree: Tree, from: Int, node: Int) {
+  require 0 <= from < tree.next.size, 0 <= node < tree.next.size
+  claim tree.reaches(from, node)
+    == (tree.spans[node].first <= tree.spans[from].first < end_of(tree.spans[node]))
+
+  spans_grow_along_paths(tree, from, node)
+  spans_grow_along_paths(tree, node, from)
+  unrelated_spans_are_apart(tree, from, node)
+}
+
+proof fn spans_grow_along_paths(tree: Tree, from: Int, node: Int) {
+  require 0 <= from < tree.next.size, 0 <= node < tree.next.size
+  claim if tree.reaches(from, node) and from != node {
+    tree.spans[node].first < tree.spans[from].first
+      and end_of(tree.spans[from]) <= end_of(tree.spans[node])
+  }
+
+  decreases tree.depth(from)
+
+  if tree.step(from) is some(hop) { spans_grow_along_paths(tree, hop.node, node) }
+}
+
+proof fn depth_falls_along_paths(tree: Tree, from: Int, node: Int) {
+  claim if tree.reaches(from, node) and from != node { tree.depth(node) < tree.depth(from) }
+  decreases tree.depth(from)
+
+  if tree.step(from) is some(hop) { depth_falls_along_paths(tree, hop.node, node) }
+}
+
+// The deeper node climbs, until the two are siblings.
+proof fn unrelated_spans_are_apart(tree: Tree, one: Int, other: Int) {
+  require 0 <= one < tree.next.size, 0 <= other < tree.next.size
+  claim tree.reaches(one, other)
+    or tree.reaches(other, one)
+    or are_apart(tree.spans[one], tree.spans[other])
+  decreases tree.depth(one) + tree.depth(other)
+
+  if tree.depth(one) >= tree.depth(other) {
+    if tree.step(one) is some(hop) {
+      unrelated_spans_are_apart(tree, hop.node, other)
+      if tree.step(other) is some(other_hop) {
+        depth_falls_along_paths(tree, other_hop.node, hop.node)
+      }
+    }
+  } else if tree.step(other) is some(hop) {
+    unrelated_spans_are_apart(tree, one, hop.node)
+    depth_falls_along_paths(tree, one, hop.node)
+  }
+}
+
+pub proof fn route_visits(tree: Tree, from: Int, node: Int) {
+  claim visits(from, tree.route(from), node) == tree.reaches(from, node)
+  decreases tree.depth(from)
+
+  if tree.step(from) is some(hop) {
+    route_visits(tree, hop.node, node)
+    prove tree.route(from)[1..] == tree.route(hop.node)
+  }
+}
+
+// A path that takes an edge leaves one of that edge's ends by it.
+pub proof fn route_takes(tree: Tree, edges: [Edge], from: Int, edge: Int) {
+  claim if tree.follows(edges) {
+    takes(tree.route(from), edge)
+      == (0 <= edge < edges.size
+        and (tree.exits(from, edges[edge].a, edge) or tree.exits(from, edges[edge].b, edge)))
+  }
+
+  decreases tree.depth(from)
+
+  if tree.step(from) is some(hop) {
+    route_takes(tree, edges, hop.node, edge)
+    prove tree.route(from)[1..] == tree.route(hop.node)
+  }
+}
+
+pub proof fn route_is_loop_free(tree: Tree, from: Int) {
+  claim is_loop_free(from, tree.route(from))
+  decreases tree.depth(from)
+
+  if tree.step(from) is some(hop) {
+    route_is_loop_free(tree, hop.node)
+    route_visits(tree, hop.node, from)
+    depth_falls_along_paths(tree, hop.node, from)
+    prove tree.route(from)[1..] == tree.route(hop.node)
+  }
+}
+
+pub proof fn route_is_measured(tree: Tree, edges: [Edge], from: Int) {
+  require 0 <= from < tree.next.size, adds_costs(edges, tree.next, tree.lengths)
+  claim tree.lengths[from].hops == tree.route(from).size
+  claim tree.lengths[from].cost == cost_of(edges, tree.route(from))
+  decreases tree.depth(from)
+
+  if tree.step(from) is some(hop) {
+    route_is_measured(tree, edges, hop.node)
+    prove tree.route(from)[1..] == tree.route(hop.node)
+  }
+}
