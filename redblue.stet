@@ -13,6 +13,7 @@ import ./cycles { shortest_tree }
 import ./ears { seat_nodes }
 import ./network
 import ./shortcuts { take_shortcuts }
+import ./soundness { is_sound }
 import ./tree { Tree }
 
 pub type Color = network.Color
@@ -64,6 +65,8 @@ pub fn Trees.new(node_count: Size, edges: [Edge], root: Int) -> Trees fails Prob
   shortest = shortest_tree(links, edges, root)
   var seats = seat_nodes(edges, shortest, root)
   take_shortcuts(links, edges, edit seats)
+  if not is_sound(edges, root, seats) { panic("the ears gave an unsound order") }
+
   red = Tree.new(edges, seats.map(seat => seat?.red.hop))
   blue = Tree.new(edges, seats.map(seat => seat?.blue.hop))
   shortest_costs = shortest.lengths.map(length => length.cost)
