@@ -11,7 +11,9 @@ pub data Hop { node: Size, edge: Size }
 // A node or an edge, by its number. When a node fails, so do all its edges.
 pub type Failure = node(Size) | edge(Size)
 
-pub data Length { hops: Size, cost: Int }
+pub type Cost = Int where it >= 0
+
+pub data Length { hops: Size, cost: Cost }
 
 pub fn Color.other(self) -> Color {
   if self == :red { :blue } else { :red }

@@ -8,13 +8,18 @@
 
 pub module
 
+part rules
+
 import graph
 import ./cycles { shortest_tree }
 import ./ears { seat_nodes }
-import ./network
+import ./network { cost_of, is_loop_free, leads, runs_into }
+import ./seats { Seat }
 import ./shortcuts { take_shortcuts }
-import ./soundness { is_sound }
-import ./tree { Tree }
+import ./soundness { Plan, is_sound }
+import ./tree { Tree, adds_costs }
+
+pub type Cost = network.Cost
 
 pub type Color = network.Color
 pub type Edge = network.Edge
@@ -51,11 +56,25 @@ pub type Trees {
   pub readonly edges: List<Edge>,
   red: Tree,
   blue: Tree,
-  shortest_costs: List<Int>,
+  shortest_costs: List<network.Cost>,
+  seats: ProofOnly<List<Seat?>>,
 }
+  claim @seats.size == @node_count <= max_count and @plan().is_checked()
+  claim @shortest_costs.size == @node_count
+  claim adds_costs(@edges, @red.next, @red.lengths)
+    and adds_costs(@edges, @blue.next, @blue.lengths)
 
 // Edges may be parallel or join a node to itself, and nodes may be cut off from the root.
 pub fn Trees.new(node_count: Size, edges: [Edge], root: Int) -> Trees fails Problem {
+  claim succeeds
+    == (node_count <= 1 << 30
+      and edges.size <= 1 << 30
+      and 0 <= root < node_count
+      and edges.all(edge => 0 <= edge.a < node_count and 0 <= edge.b < node_count))
+  claim if succeeds {
+    result.node_count == node_count and result.root == root and result.edges == edges
+  }
+
   if node_count > max_count or edges.size > max_count { fail :too_large }
   if not 0 <= root < node_count { fail :bad_root(root) }
   if edges.find_where(edge => not edge.is_within(node_count)) is some(edge) { fail :bad_edge(edge) }
@@ -65,12 +84,14 @@ pub fn Trees.new(node_count: Size, edges: [Edge], root: Int) -> Trees fails Prob
   shortest = shortest_tree(links, edges, root)
   var seats = seat_nodes(edges, shortest, root)
   take_shortcuts(links, edges, edit seats)
-  if not is_sound(edges, root, seats) { panic("the ears gave an unsound order") }
+  if seats.size != node_count or not is_sound(edges, root, seats) {
+    panic("the ears gave an unsound order")
+  }
 
   red = Tree.new(edges, seats.map(seat => seat?.red.hop))
   blue = Tree.new(edges, seats.map(seat => seat?.blue.hop))
   shortest_costs = shortest.lengths.map(length => length.cost)
-  Trees { node_count, root, edges, red, blue, shortest_costs }
+  Trees { node_count, root, edges, red, blue, shortest_costs, seats: proof_only(seats) }
 }
 
 fn Trees.tree(self, color: Color) -> read Tree {
@@ -83,6 +104,7 @@ fn Trees.tree(self, color: Color) -> read Tree {
 // Whether the node has a path to the root while nothing has failed.
 pub fn Trees.is_connected(self, node: Size) -> Bool {
   require node < @node_count
+  claim never panics
 
   node == @root or @red.next[node] is not none
 }
@@ -90,6 +112,7 @@ pub fn Trees.is_connected(self, node: Size) -> Bool {
 // Returns none for the root, and for a node that isn't connected.
 pub fn Trees.next_hop(self, node: Size, color: Color) -> Hop? {
   require node < @node_count
+  claim never panics
 
   @tree(color).next[node]
 }
@@ -97,6 +120,7 @@ pub fn Trees.next_hop(self, node: Size, color: Color) -> Hop? {
 // All the hops from the node to the root. Returns none for a node that isn't connected.
 pub fn Trees.path(self, node: Size, color: Color) -> List<Hop>? {
   require node < @node_count
+  claim never panics
 
   if @is_connected(node) { @tree(color).path(node) } else { none }
 }
@@ -104,6 +128,7 @@ pub fn Trees.path(self, node: Size, color: Color) -> List<Hop>? {
 // The length of that path, in constant time.
 pub fn Trees.length(self, node: Size, color: Color) -> Length? {
   require node < @node_count
+  claim never panics
 
   if @is_connected(node) { @tree(color).lengths[node] } else { none }
 }
@@ -111,6 +136,7 @@ pub fn Trees.length(self, node: Size, color: Color) -> Length? {
 // The cost of the node's cheapest path to the root, which needn't follow either color.
 pub fn Trees.shortest_cost(self, node: Size) -> Int? {
   require node < @node_count
+  claim never panics
 
   if @is_connected(node) { @shortest_costs[node] } else { none }
 }
@@ -122,6 +148,7 @@ pub fn Trees.has(self, failure: Failure) -> Bool { failure.is_within(@node_count
 // survives the failure of the root, or of the node itself.
 pub fn Trees.survives(self, node: Size, color: Color, failure: Failure) -> Bool {
   require node < @node_count, @has(failure)
+  claim never panics
 
   @is_connected(node) and not @tree(color).meets(@edges, node, failure)
 }
@@ -129,6 +156,7 @@ pub fn Trees.survives(self, node: Size, color: Color, failure: Failure) -> Bool 
 // It's `:neither` only if the node has no path left to the root.
 pub fn Trees.survivors(self, node: Size, failure: Failure) -> Survivors {
   require node < @node_count, @has(failure)
+  claim never panics
 
   match (@survives(node, :red, failure), @survives(node, :blue, failure)) {
     (true, true) => :both
@@ -142,6 +170,7 @@ pub fn Trees.survivors(self, node: Size, failure: Failure) -> Survivors {
 // only if the node has no path left to the root.
 pub fn Trees.detour(self, node: Size, failure: Failure) -> Detour? {
   require node < @node_count, @has(failure)
+  claim never panics
 
   color: Color = match @survivors(node, failure) {
     :both => if @blue.lengths[node].cost < @red.lengths[node].cost { :blue } else { :red }
@@ -151,4 +180,8 @@ pub fn Trees.detour(self, node: Size, failure: Failure) -> Detour? {
 
   length = @tree(color).lengths[node]
   Detour { color, length, extra_cost: length.cost - @shortest_costs[node] }
+}
+
+spec fn Trees.plan(self) -> Plan {
+  Plan { edges: @edges, root: @root, seats: @seats, red: @red, blue: @blue }
 }

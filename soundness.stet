@@ -1,6 +1,10 @@
-// Checks the seats that the ears gave, in linear time.
-import ./network { Color, Edge }
+// Checks the seats that the ears gave, in linear time. Nothing is proved about how they were found,
+// but proofs/soundness.stet shows that any seats that pass this check keep the package's rules.
+part proofs/soundness
+
+import ./network { Color, Edge, Failure, Hop, crosses, leads, runs_into, takes, visits }
 import ./seats { Seat, may_hop }
+import ./tree { Tree, route_takes, route_visits }
 
 pub fn is_sound(edges: [Edge], root: Size, seats: [Seat?]) -> Bool {
   root < seats.size
@@ -39,4 +43,20 @@ fn respects_gates(root: Size, seats: [Seat?], edge: Size, from: Size, to: Size) 
   // The two colors may share an edge only if it's this node's one way out.
   if seat.red.hop.edge == seat.blue.hop.edge and edge != seat.red.hop.edge { return false }
   to == seat.gate or seats[to]?.gate == seat.gate
+}
+
+// All that the proofs need to know about a network and its trees. Only proofs make one.
+pub data Plan { edges: List<Edge>, root: Size, seats: List<Seat?>, red: Tree, blue: Tree }
+
+pub spec fn Plan.is_checked(self) -> Bool {
+  is_sound(@edges, @root, @seats) and @has_seated_hops(:red) and @has_seated_hops(:blue)
+}
+
+pub spec fn Plan.tree(self, color: Color) -> Tree {
+  if color == :red { @red } else { @blue }
+}
+
+spec fn Plan.has_seated_hops(self, color: Color) -> Bool {
+  @tree(color).next.size == @seats.size
+    and every node, seat in @seats { @tree(color).next[node] == seat?.way(color).hop }
 }
