@@ -26,12 +26,7 @@ pub proof fn paths_follow_next_hops(trees: Trees, node: Size, color: Color) {
       and path == [hop] + rest
   }
 
-  if trees.tree(color).step(node) is some(hop) {
-    colors_reach_the_root(trees, node, color)
-    prove trees.tree(color).route(node)[1..] == trees.tree(color).route(hop.node)
-    soundness.color_reaches_root(trees.plan(), color, node)
-    soundness.no_node_is_left_out(trees.plan(), hop.node, trees.tree(color).route(hop.node))
-  }
+  if trees.tree(color).step(node) is some(hop) { colors_reach_the_root(trees, node, color) }
 }
 
 // Every node that has a way to the root gets its two colors.
@@ -92,7 +87,7 @@ pub proof fn a_connected_node_has_a_working_color(
 
   no_node_is_left_out(trees, node, way)
   soundness.color_follows_edges(trees.plan(), :red)
-  soundness.color_follows_edges(trees.plan(), :blue)
+  soundness.color_follows_edges(trees.plan(), :blue)  // The same goes for blue.
   if runs_into(node, trees.red.route(node), failure)
       and runs_into(node, trees.blue.route(node), failure) {
     soundness.shared_part_is_unavoidable(trees.plan(), node, way, failure)

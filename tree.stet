@@ -67,7 +67,6 @@ fn measure(edges: [Edge], next: [Hop?], order: Order) -> List<Length> {
 
   var lengths = List.filled(next.size, Length { hops: 0, cost: 0 })
   for at, node in order.nodes {
-    invariant lengths.size == next.size
     invariant every other in 0..next.size {
       if next[other] is some(hop) {
         if order.positions[other] < at {
@@ -136,7 +135,6 @@ fn place_spans(next: [Hop?], order: Order, packed: [Span]) -> List<Span> {
 
   var spans = copy packed
   for at, node in order.nodes {
-    invariant spans.size == next.size
     invariant every other in 0..next.size {
       spans[other].size == packed[other].size
         and spans[other].first
@@ -191,7 +189,6 @@ pub fn Tree.path(self, from: Size) -> List<Hop> {
 
   var hops = List<Hop>(), at = from
   while @next[at] is some(hop) {
-    invariant hops + @route(at) == @route(from)
     decreases @depth(at)
 
     hops.push(hop)

@@ -62,32 +62,6 @@ proof fn node_was_checked(plan: Plan, color: Color, node: Int) {
         or (plan.gate_of(hop.node) == plan.gate_of(node)
           and plan.comes_before(color, node, hop.node)))
   }
-
-  if 0 <= node < plan.seats.size {
-    prove is_well_seated(plan.edges, plan.root, plan.seats, node)
-  }
-}
-
-// What the check says of one edge.
-proof fn edge_was_checked(plan: Plan, from: Int, hop: Hop) {
-  require plan.is_checked(), crosses(plan.edges, from, hop)
-  claim (from == plan.root or plan.is_seated(from))
-    == (hop.node == plan.root or plan.is_seated(hop.node))
-  claim hop.node == from
-    or (plan.gate_of(hop.node) == from and plan.has_earlier_gate(hop.node))
-    or hop.node == plan.gate_of(from)
-    or plan.gate_of(hop.node) == plan.gate_of(from)
-  claim if plan.is_seated(hop.node) { plan.has_earlier_gate(hop.node) }
-  claim every bridge in 0..plan.edges.size {
-    if plan.has_bridge(from, bridge) {
-      hop.edge == bridge or hop.node == from or plan.gate_of(hop.node) == from
-    }
-  }
-
-  prove 0 <= from < plan.seats.size and hop.node < plan.seats.size
-  prove is_well_seated(plan.edges, plan.root, plan.seats, from)
-    and is_well_seated(plan.edges, plan.root, plan.seats, hop.node)
-  prove respects_gates(plan.root, plan.seats, hop.edge, from, hop.node)
 }
 
 // Part 1.
@@ -95,12 +69,6 @@ proof fn edge_was_checked(plan: Plan, from: Int, hop: Hop) {
 pub proof fn color_follows_edges(plan: Plan, color: Color) {
   require plan.is_checked()
   claim plan.tree(color).follows(plan.edges)
-
-  prove every node in 0..plan.tree(color).next.size {
-    if plan.tree(color).next[node] is some(hop) { crosses(plan.edges, node, hop) }
-  } by {
-    node_was_checked(plan, color, node)
-  }
 }
 
 pub proof fn color_reaches_root(plan: Plan, color: Color, from: Int) {
@@ -110,11 +78,7 @@ pub proof fn color_reaches_root(plan: Plan, color: Color, from: Int) {
   decreases plan.tree(color).depth(from)
 
   node_was_checked(plan, color, from)
-  if plan.tree(color).step(from) is some(hop) {
-    node_was_checked(plan, color, hop.node)
-    color_reaches_root(plan, color, hop.node)
-    prove plan.tree(color).route(from)[1..] == plan.tree(color).route(hop.node)
-  }
+  if plan.tree(color).step(from) is some(hop) { color_reaches_root(plan, color, hop.node) }
 }
 
 pub proof fn no_node_is_left_out(plan: Plan, from: Int, hops: [Hop]) {
@@ -122,22 +86,10 @@ pub proof fn no_node_is_left_out(plan: Plan, from: Int, hops: [Hop]) {
   claim from == plan.root or (0 <= from < plan.seats.size and plan.seats[from] is not none)
   decreases hops.size
 
-  if hops.first() is some(hop) {
-    edge_was_checked(plan, from, hop)
-    no_node_is_left_out(plan, hop.node, hops[1..])
-  }
+  if hops.first() is some(hop) { no_node_is_left_out(plan, hop.node, hops[1..]) }
 }
 
 // Part 2.
-
-// Only the node itself has an edge that leads out from behind it.
-proof fn hop_stays_behind(plan: Plan, from: Int, hop: Hop, node: Int) {
-  require plan.is_checked(), crosses(plan.edges, from, hop)
-  require plan.is_behind(from, node), from != node
-  claim plan.is_behind(hop.node, node)
-
-  edge_was_checked(plan, from, hop)
-}
 
 proof fn gate_is_unavoidable(plan: Plan, from: Int, hops: [Hop], node: Int) {
   require plan.is_checked(), leads(plan.edges, from, hops, plan.root), plan.is_behind(from, node)
@@ -145,7 +97,8 @@ proof fn gate_is_unavoidable(plan: Plan, from: Int, hops: [Hop], node: Int) {
   decreases hops.size
 
   if from != node and hops.first() is some(hop) {
-    hop_stays_behind(plan, from, hop, node)
+    // Only the node itself has an edge that leads out from behind it.
+    prove plan.is_behind(hop.node, node)
     gate_is_unavoidable(plan, hop.node, hops[1..], node)
   }
 }
@@ -157,12 +110,7 @@ proof fn bridge_is_unavoidable(plan: Plan, from: Int, hops: [Hop], node: Int, ed
   decreases hops.size
 
   if hops.first() is some(hop) and hop.edge != edge {
-    if from == node {
-      edge_was_checked(plan, from, hop)
-      prove plan.is_behind(hop.node, node)
-    } else {
-      hop_stays_behind(plan, from, hop, node)
-    }
+    if from == node { prove plan.is_behind(hop.node, node) }
 
     bridge_is_unavoidable(plan, hop.node, hops[1..], node, edge)
   }
@@ -181,7 +129,6 @@ proof fn color_keeps_to_its_side(plan: Plan, color: Color, from: Int, node: Int)
 
   node_was_checked(plan, color, from)
   if from != node and plan.tree(color).step(from) is some(hop) {
-    node_was_checked(plan, color, hop.node)
     color_keeps_to_its_side(plan, color, hop.node, node)
   }
 }
@@ -200,7 +147,6 @@ proof fn only_root_has_no_seat(plan: Plan, from: Int, node: Int) {
   claim node == plan.root or plan.is_seated(node)
   decreases plan.red.depth(from)
 
-  node_was_checked(plan, :red, from)
   if from != node and plan.red.step(from) is some(hop) {
     only_root_has_no_seat(plan, hop.node, node)
   }
@@ -234,6 +180,8 @@ proof fn shared_edge_is_bridge(plan: Plan, from: Int, red_node: Int, blue_node: 
   node_was_checked(plan, :blue, blue_node)
   color_keeps_to_its_side(plan, :red, from, red_node)
   color_keeps_to_its_side(plan, :blue, from, blue_node)
+
+  // Otherwise red would have come from above blue in the order.
   prove red_node == blue_node
 }
 
@@ -246,12 +194,10 @@ pub proof fn shared_part_is_unavoidable(plan: Plan, from: Int, hops: [Hop], part
   match part {
     :node(node) => {
       route_visits(plan.red, from, node)
-      route_visits(plan.blue, from, node)
+      route_visits(plan.blue, from, node)  // The same goes for blue.
       shared_node_is_unavoidable(plan, from, hops, node)
     }
     :edge(edge) => {
-      color_follows_edges(plan, :red)
-      color_follows_edges(plan, :blue)
       route_takes(plan.red, plan.edges, from, edge)
       route_takes(plan.blue, plan.edges, from, edge)
       red_node = if plan.red.exits(from, plan.edges[edge].a, edge) {

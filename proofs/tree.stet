@@ -53,7 +53,6 @@ proof fn spans_tell_paths(tree: Tree, from: Int, node: Int) {
     == (tree.spans[node].first <= tree.spans[from].first < end_of(tree.spans[node]))
 
   spans_grow_along_paths(tree, from, node)
-  spans_grow_along_paths(tree, node, from)
   unrelated_spans_are_apart(tree, from, node)
 }
 
@@ -101,10 +100,7 @@ pub proof fn route_visits(tree: Tree, from: Int, node: Int) {
   claim visits(from, tree.route(from), node) == tree.reaches(from, node)
   decreases tree.depth(from)
 
-  if tree.step(from) is some(hop) {
-    route_visits(tree, hop.node, node)
-    prove tree.route(from)[1..] == tree.route(hop.node)
-  }
+  if tree.step(from) is some(hop) { route_visits(tree, hop.node, node) }
 }
 
 // A path that takes an edge leaves one of that edge's ends by it.
@@ -117,10 +113,7 @@ pub proof fn route_takes(tree: Tree, edges: [Edge], from: Int, edge: Int) {
 
   decreases tree.depth(from)
 
-  if tree.step(from) is some(hop) {
-    route_takes(tree, edges, hop.node, edge)
-    prove tree.route(from)[1..] == tree.route(hop.node)
-  }
+  if tree.step(from) is some(hop) { route_takes(tree, edges, hop.node, edge) }
 }
 
 pub proof fn route_is_loop_free(tree: Tree, from: Int) {
@@ -131,7 +124,6 @@ pub proof fn route_is_loop_free(tree: Tree, from: Int) {
     route_is_loop_free(tree, hop.node)
     route_visits(tree, hop.node, from)
     depth_falls_along_paths(tree, hop.node, from)
-    prove tree.route(from)[1..] == tree.route(hop.node)
   }
 }
 
@@ -141,8 +133,5 @@ pub proof fn route_is_measured(tree: Tree, edges: [Edge], from: Int) {
   claim tree.lengths[from].cost == cost_of(edges, tree.route(from))
   decreases tree.depth(from)
 
-  if tree.step(from) is some(hop) {
-    route_is_measured(tree, edges, hop.node)
-    prove tree.route(from)[1..] == tree.route(hop.node)
-  }
+  if tree.step(from) is some(hop) { route_is_measured(tree, edges, hop.node) }
 }
