@@ -13,3 +13,8 @@
 
 ## Other rules
 - The same node count, root and edges, in the same order, always give the same trees, so routers that each compute them agree.
+- When both colors survive a failure and cost the same, the detour is red.
+- No color survives the failure of the root or of the node itself. The root survives any other failure, with a detour of length 0.
+- A node that was never connected has no surviving color, whatever fails.
+- An edge may cost 0.
+- If the input has several problems, its size is reported first, then the root, and then the first bad edge.

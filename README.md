@@ -1,2 +1,65 @@
 # redblue
-Gives every node of a network two next hops toward a root, a red one and a blue one, whose paths share no point of failure unless the network makes that unavoidable.
+Gives every node of a network two next hops toward a root, a red one and a blue one, whose paths share no point of failure unless the network makes that unavoidable. When a link or a node breaks, a packet can switch to the color that survives, with no new routes to compute.
+
+Add it to your project with `stet add PATH/TO/redblue net/redblue`.
+
+```stet
+import net/redblue { Edge, Trees }
+
+fn main() {
+  // A triangle, with node 3 hanging from node 2. Nodes and edges are numbered from 0.
+  edges = [
+    Edge { a: 0, b: 1 },
+    Edge { a: 1, b: 2 },
+    Edge { a: 2, b: 0 },
+    Edge { a: 2, b: 3, cost: 5 },
+  ]
+
+  trees = Trees.new(4, edges, root: 0)
+
+  // Edge 2 breaks. How does node 2 get to the root now?
+  if trees.detour(2, :edge(2)) is some(detour) and trees.next_hop(2, detour.color) is some(hop) {
+    Console.print("to node {hop.node}, at {detour.extra_cost} more")  // to node 1, at 1 more
+  }
+
+  Console.print("{trees.survivors(3, :node(2))}")  // neither
+}
+```
+
+Once a packet takes a color, it has to stay on that color all the way to the root. demo/main.stet is a longer example.
+
+| Call | What it returns |
+|-|-|
+| `Trees.new(node_count, edges, root)` | Both trees. It fails if the root or an edge's end isn't a node, or there are more than 2^30 nodes or edges. |
+| `next_hop(node, color)` | The next node, and the edge to it. The root has none. |
+| `path(node, color)` | Every hop to the root. |
+| `length(node, color)` | That path's number of hops, and its cost. |
+| `shortest_cost(node)` | The cost of the cheapest path, which needn't follow either color. |
+| `is_connected(node)` | Whether the node has any path to the root. If not, the four calls above return none. |
+| `survives(node, color, failure)` | Whether that color still reaches the root. |
+| `survivors(node, failure)` | `:both`, `:only(color)` or `:neither`. |
+| `detour(node, failure)` | The cheaper color that survives, its length, and how much more it costs than `shortest_cost`. It's none if the node is cut off. |
+
+A color is `:red` or `:blue`, and a failure is `:node(n)` or `:edge(e)`. Edges are undirected and cost 1 unless you say otherwise. They may be parallel, or join a node to itself. Asking about a node or an edge that doesn't exist panics, so test a number from outside against `node_count`, or with `has(failure)`.
+
+## How it works
+The network is built up from ears, which are paths whose two ends touch the part that's already built (ears.stet). Each ear's nodes go into one order, between its ends. Red hops go down that order and blue hops go up. Ears are cut from the tree of shortest paths, cheapest first, and each node then takes its cheapest hop in each direction. That keeps detours short in practice, but they aren't always the shortest possible.
+
+Building takes O(m log m) time for m edges, plus linear time in the nodes. For a million nodes, bench/main.stet measures about 2 seconds on a grid, and 9 on a random network of three million edges, in half a gigabyte. Every call after that takes constant time, apart from `path`.
+
+## What's proved
+The search for ears isn't proved. Its answer is **checked on every call** of `Trees.new`, which panics rather than return trees that fail the check. It's proved that any trees that it does return keep these rules (rules.stet):
+- Every node that has a path to the root gets both colors, and following either reaches the root, over real edges and without a loop.
+- A node's red and blue paths share only nodes and edges that all its paths to the root must use.
+- After any single failure, every node that's still connected has a working color, and `detour` returns the cheaper one.
+- A color is said to survive exactly when its path avoids the failure.
+- The hops and cost that are reported for a color or a detour are those of its path.
+
+It's also proved that `Trees.new` fails only for the reasons in the table, and that no other call panics if its nodes and edges exist.
+
+## What's only tested
+- That `Trees.new` ends and passes its own check.
+- `shortest_cost`, and a detour's `extra_cost`.
+- That detours are short, on grids and a wheel.
+
+The tests compare every answer with a plain search after each possible failure, on all simple networks of up to five nodes and on larger random ones. A script runs networks of a million nodes.
