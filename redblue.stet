@@ -75,6 +75,17 @@ pub fn Trees.new(node_count: Size, edges: [Edge], root: Int) -> Trees fails Prob
     result.node_count == node_count and result.root == root and result.edges == edges
   }
 
+  // Of several problems, the size is reported first, then the root, and then the first bad edge.
+  claim if node_count > 1 << 30 or edges.size > 1 << 30 {
+    fails :too_large
+  } else if not 0 <= root < node_count {
+    fails :bad_root(reported) and reported == root
+  } else if fails {
+    fails :bad_edge(reported)
+      and edges.find_where(edge => not (0 <= edge.a < node_count and 0 <= edge.b < node_count))
+        == reported
+  }
+
   if node_count > max_count or edges.size > max_count { fail :too_large }
   if not 0 <= root < node_count { fail :bad_root(root) }
   if edges.find_where(edge => not edge.is_within(node_count)) is some(edge) { fail :bad_edge(edge) }
@@ -142,7 +153,14 @@ pub fn Trees.shortest_cost(self, node: Size) -> Int? {
 }
 
 // Whether the failure is of one of this network's nodes or edges.
-pub fn Trees.has(self, failure: Failure) -> Bool { failure.is_within(@node_count, @edges.size) }
+pub fn Trees.has(self, failure: Failure) -> Bool {
+  claim result == match failure {
+    :node(node) => node < @node_count
+    :edge(edge) => edge < @edges.size
+  }
+
+  failure.is_within(@node_count, @edges.size)
+}
 
 // Whether following this color takes the node to the root in spite of the failure. No color
 // survives the failure of the root, or of the node itself.

@@ -9,6 +9,13 @@ test "a root or an edge outside the network is refused" {
   expect Trees.new((1 << 30) + 1, [], 0) fails :too_large
 }
 
+test "of several problems, the size is reported first, then the root, then the first bad edge" {
+  edges = edges_of([(0, 1), (0, -1), (-1, 0)])
+  expect Trees.new((1 << 30) + 1, edges, -1) fails :too_large
+  expect Trees.new(2, edges, -1) fails :bad_root(-1)
+  expect Trees.new(2, edges, 0) fails :bad_edge(1)
+}
+
 test "a problem says what's wrong" {
   expect "{Problem.bad_root(7)}" == "the root, 7, isn't one of the nodes"
   expect "{Problem.bad_edge(3)}" == "edge 3 has an end that isn't one of the nodes"
