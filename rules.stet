@@ -138,3 +138,39 @@ pub proof fn a_detour_is_the_cheaper_color(
       }
   }
 }
+
+// When both colors survive and cost the same, the detour is red.
+pub proof fn a_tie_goes_to_red(trees: Trees, node: Size, failure: Failure) {
+  require node < trees.node_count, trees.has(failure)
+  require trees.survivors(node, failure) == :both
+  require trees.length(node, :red)?.cost == trees.length(node, :blue)?.cost
+  claim trees.detour(node, failure)?.color == :red
+}
+
+// No color survives the failure of the root or of the node itself, or helps a node that was never
+// connected.
+pub proof fn some_failures_leave_no_color(trees: Trees, node: Size, failure: Failure) {
+  require node < trees.node_count, trees.has(failure)
+  require failure == :node(trees.root) or failure == :node(node) or not trees.is_connected(node)
+  claim trees.survivors(node, failure) == :neither
+  claim trees.detour(node, failure) is none
+
+  if trees.is_connected(node) {
+    soundness.color_follows_edges(trees.plan(), :red)
+    soundness.color_follows_edges(trees.plan(), :blue)
+    soundness.color_reaches_root(trees.plan(), :red, node)
+    soundness.color_reaches_root(trees.plan(), :blue, node)
+    soundness.path_ends_at_root(trees.edges, node, trees.red.route(node), trees.root)
+    soundness.path_ends_at_root(trees.edges, node, trees.blue.route(node), trees.root)
+  }
+}
+
+// The root survives any failure but its own, with a detour of length 0.
+pub proof fn the_root_needs_no_detour(trees: Trees, failure: Failure) {
+  require trees.has(failure), failure != :node(trees.root)
+  claim trees.survivors(trees.root, failure) == :both
+  claim trees.detour(trees.root, failure)?.length == Length { hops: 0, cost: 0 }
+
+  survival_is_exact(trees, trees.root, :red, failure)
+  survival_is_exact(trees, trees.root, :blue, failure)
+}

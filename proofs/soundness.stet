@@ -133,7 +133,7 @@ proof fn color_keeps_to_its_side(plan: Plan, color: Color, from: Int, node: Int)
   }
 }
 
-proof fn path_ends_at_root(edges: [Edge], from: Int, hops: [Hop], root: Int) {
+pub proof fn path_ends_at_root(edges: [Edge], from: Int, hops: [Hop], root: Int) {
   require leads(edges, from, hops, root)
   claim visits(from, hops, root)
   decreases hops.size
