@@ -1,7 +1,8 @@
 // No bound on the detours is promised. These tests notice if a change makes them longer.
 import random
 import redblue { Color, Edge }
-import ./model { Network, network_of }
+import ./model { Network }
+import ./shapes { grid, wheel }
 
 // The cost of all the red and blue paths, as a percentage of the cost of the cheapest paths.
 fn Network.stretch(self) -> Int {
@@ -17,16 +18,6 @@ fn Network.stretch(self) -> Int {
   100 * actual / least
 }
 
-fn grid(side: Size) -> Network {
-  var pairs = List<(Int, Int)>()
-  for node in 0..side * side {
-    if node % side > 0 { pairs.push((node - 1, node)) }
-    if node >= side { pairs.push((node - side, node)) }
-  }
-
-  network_of(side * side, pairs)
-}
-
 test "paths in a grid are close to the shortest" {
   root = each(0, 15 * 30 + 15)
   expect Network { ..grid(30), root }.stretch() <= 102
@@ -39,7 +30,5 @@ test "paths in a grid with uneven costs don't wander" {
 }
 
 test "a wheel's paths take one spoke, or go to a neighbor and take its spoke" {
-  var pairs = List<(Int, Int)>()
-  for node in 1..=100 { pairs.extend([(0, node), (node, node % 100 + 1)]) }
-  expect network_of(101, pairs).stretch() == 150
+  expect wheel(100).stretch() == 150
 }
