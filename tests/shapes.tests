@@ -1,4 +1,6 @@
-// Regular networks that several tests use. Every edge costs 1.
+// Networks that several tests and scripts use.
+import random
+import redblue { Edge, Failure }
 import ./model { Network, network_of }
 
 pub fn grid(side: Size) -> Network {
@@ -25,4 +27,50 @@ pub fn complete(node_count: Size) -> Network {
   }
 
   network_of(node_count, pairs)
+}
+
+// A chain whose edges cost 0, so that it's the tree of shortest paths.
+fn spine(node_count: Size) -> List<Edge> {
+  List.filled_by(node_count - 1, node => Edge { a: node, b: node + 1, cost: 0 })
+}
+
+// Each chord closes a long cycle, whose top is far from one of its ends.
+pub fn chords(node_count: Size) -> Network {
+  var rng = random.new(1)
+  extra = List.filled_by(node_count, _ => Edge {
+    a: rng.below(node_count),
+    b: rng.below(node_count),
+    cost: 9,
+  })
+
+  Network { node_count, edges: spine(node_count) + extra }
+}
+
+// One ear, whose nodes are each inserted next to the last, which uses up the labels there.
+pub fn circle(node_count: Size) -> Network {
+  Network { node_count, edges: spine(node_count) + [Edge { a: node_count - 1, b: 0 }] }
+}
+
+// Every edge is a block of its own.
+pub fn chain(node_count: Size) -> Network { Network { node_count, edges: spine(node_count) } }
+
+// Many small blocks, which all have the root as their gate.
+pub fn windmill(blades: Size) -> Network {
+  var pairs = List<(Int, Int)>()
+  for tip in 1..2 * blades by 2 { pairs.extend([(0, tip), (tip, tip + 1), (tip + 1, 0)]) }
+  network_of(2 * blades + 1, pairs)
+}
+
+// Builds the trees, and makes each call that should take constant time, once for every node.
+pub fn use_every_node(network: Network) -> Size {
+  trees = network.trees()
+  var detours: Size = 0
+  for node in 0..network.node_count {
+    _ = (trees.next_hop(node, :red), trees.length(node, :blue), trees.shortest_cost(node))
+    for failure in [Failure.node(1), :edge(0)] {
+      if trees.detour(node, failure) is not none { detours += 1 }
+    }
+  }
+
+  detours
 }
