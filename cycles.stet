@@ -2,7 +2,7 @@
 // are cut from these cycles.
 import graph
 import ./network { Edge, Hop }
-import ./tree { Tree, parents_first }
+import ./tree { Tree }
 
 // Follows an edge that isn't in the tree, and the shortest paths from its ends until they meet. The
 // cost is that of the edge and of both paths, all the way to the root.
@@ -21,7 +21,7 @@ pub fn shortest_tree(network: graph.Network, edges: [Edge], root: Size) -> Tree 
     Hop { node, edge }
   })
 
-  Tree.new(edges, next)
+  Tree.new(edges, next, proof_only([]))
 }
 
 // A cycle's top is its node that's nearest the root. This lists each cycle under the one or two of
@@ -58,7 +58,7 @@ fn last_before_meeting(tree: Tree, jumps: [Size], from: Size, other: Size) -> Si
 // These are Myers's skew-binary jump pointers: two jumps of the same length merge into one.
 fn jump_pointers(tree: Tree) -> List<Size> {
   var jumps = List<Size>.filled_by(tree.next.size, node => node)
-  for node in parents_first(tree.next).nodes {
+  for node in tree.parents_first().nodes {
     parent = tree.next[node]?.node else continue
     near = jumps[parent]
     far = jumps[near]

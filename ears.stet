@@ -8,7 +8,7 @@ import ./cycles { Cycle, cycles_below_tops, is_cheaper }
 import ./network { Edge, Hop }
 import ./ring { Ring }
 import ./seats { Seat, Way, cost_to_gate }
-import ./tree { Tree, parents_first }
+import ./tree { Tree }
 
 // A path whose first and last nodes are built already. Red runs toward the first, and blue toward
 // the last. `edges[i]` follows `nodes[i]`. The edge at `middle` closes the cycle, and the others
@@ -37,7 +37,7 @@ pub fn seat_nodes(edges: [Edge], shortest: Tree, root: Size) -> List<Seat?> {
     ring: Ring.new(node_count, root),
   }
 
-  for node in parents_first(shortest.next).nodes {
+  for node in shortest.parents_first().nodes {
     if shortest.next[node] is some(hop) and not builder.is_built(node) {
       builder.add_block(node, hop)
     }

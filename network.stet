@@ -1,5 +1,11 @@
 // The words that the other modules share: colors, edges, hops and failures.
 
+// The most nodes or edges that a network may have, which is the limit of the graph package.
+internal const max_count = 1 << 30
+
+// The most that an edge can cost. With max_count, this keeps the cost of any path below 2^62.
+internal const max_cost = 0xffff_ffff
+
 pub type Color = red | blue
 
 // Joins nodes a and b, in both directions. An edge's number is its index in the list of edges.

@@ -13,10 +13,10 @@ part rules
 import graph
 import ./cycles { shortest_tree }
 import ./ears { seat_nodes }
-import ./network { cost_of, is_loop_free, leads, runs_into }
+import ./network { cost_of, is_loop_free, leads, max_count, runs_into }
 import ./seats { Seat }
 import ./shortcuts { take_shortcuts }
-import ./soundness { Plan, is_sound }
+import ./soundness { Plan, color_tree, is_sound }
 import ./tree { Tree, adds_costs }
 
 pub type Cost = network.Cost
@@ -33,9 +33,6 @@ pub type Survivors = both | only(Color) | neither
 // A node's whole way to the root on one color. `extra_cost` is how much more that costs than the
 // node's cheapest path did before anything failed.
 pub data Detour { color: Color, length: Length, extra_cost: Int }
-
-// The limit of the graph package, which finds the shortest paths.
-const max_count = 1 << 30
 
 // `bad_edge` has the number of the first edge with an end that isn't a node.
 pub type Problem = bad_root(Int) | bad_edge(Int) | too_large
@@ -99,8 +96,8 @@ pub fn Trees.new(node_count: Size, edges: [Edge], root: Int) -> Trees fails Prob
     panic("the ears gave an unsound order")
   }
 
-  red = Tree.new(edges, seats.map(seat => seat?.red.hop))
-  blue = Tree.new(edges, seats.map(seat => seat?.blue.hop))
+  red = color_tree(edges, proof_only(root), seats, :red)
+  blue = color_tree(edges, proof_only(root), seats, :blue)
   shortest_costs = shortest.lengths.map(length => length.cost)
   Trees { node_count, root, edges, red, blue, shortest_costs, seats: proof_only(seats) }
 }

@@ -2,9 +2,9 @@
 // but proofs/soundness.stet shows that any seats that pass this check keep the package's rules.
 part proofs/soundness
 
-import ./network { Color, Edge, Failure, Hop, crosses, leads, runs_into, takes, visits }
+import ./network { Color, Edge, Failure, Hop, crosses, leads, max_count, runs_into, takes, visits }
 import ./seats { Seat, may_hop }
-import ./tree { Tree, route_takes, route_visits }
+import ./tree { Tree, adds_costs, descends, route_takes, route_visits }
 
 pub fn is_sound(edges: [Edge], root: Size, seats: [Seat?]) -> Bool {
   root < seats.size
@@ -21,6 +21,7 @@ pub fn is_sound(edges: [Edge], root: Size, seats: [Seat?]) -> Bool {
 fn is_well_seated(edges: [Edge], root: Size, seats: [Seat?], node: Size) -> Bool {
   seat = seats[node] else return true
   seat.gate < seats.size
+    and seat.rank < seats.size
     and (seat.gate == root or (seats[seat.gate] is some(gate) and gate.rank < seat.rank))
     and is_safe_hop(edges, seats, node, seat, :red)
     and is_safe_hop(edges, seats, node, seat, :blue)
@@ -43,6 +44,21 @@ fn respects_gates(root: Size, seats: [Seat?], edge: Size, from: Size, to: Size) 
   // The two colors may share an edge only if it's this node's one way out.
   if seat.red.hop.edge == seat.blue.hop.edge and edge != seat.red.hop.edge { return false }
   to == seat.gate or seats[to]?.gate == seat.gate
+}
+
+// The next hops of one color, as a tree.
+pub fn color_tree(edges: [Edge], root: ProofOnly<Size>, seats: [Seat?], color: Color) -> Tree {
+  proved require seats.size <= max_count, is_sound(edges, root, seats)
+  claim result.next.size == seats.size
+  claim every node, seat in seats { result.next[node] == seat?.way(color).hop }
+  claim adds_costs(edges, result.next, result.lengths)
+  claim never panics
+  claim terminates
+
+  next = seats.map(seat => seat?.way(color).hop)
+  spec heights = seats.map(seat => height(seats, seat, color))
+  prove descends(next, heights)
+  Tree.new(edges, next, proof_only(heights))
 }
 
 // All that the proofs need to know about a network and its trees. Only proofs make one.

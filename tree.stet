@@ -1,9 +1,9 @@
 // Next hops that never loop, and the paths that they make. Nothing here knows about colors.
 part proofs/tree
 
-import graph
 import ./network {
-  Edge, Failure, Hop, Length, cost_of, crosses, is_loop_free, runs_into, takes, visits,
+  Edge, Failure, Hop, Length, cost_of, crosses, is_loop_free, max_cost, max_count, runs_into, takes,
+  visits,
 }
 
 // The nodes are numbered so that those whose paths pass a node get a run of numbers, which is its
@@ -18,52 +18,92 @@ pub type Tree {
 }
   claim counts_hops(@next, @lengths)
   claim spans_nest(@next, @spans)
+  claim @next.size <= max_count
+  claim every length in @lengths {
+    length.hops < @next.size and length.cost <= length.hops * max_cost
+  }
+  claim every span in @spans { end_of(span) <= @next.size }
 
-// Panics if the hops loop.
-pub fn Tree.new(edges: [Edge], take next: List<Hop?>) -> Tree {
+// `positions` says where each node is in `nodes`.
+pub data Order { nodes: List<u32>, positions: ProofOnly<List<Int>> }
+
+// The heights show that the hops don't loop.
+pub fn Tree.new(edges: [Edge], take next: List<Hop?>, heights: ProofOnly<List<Int>>) -> Tree {
+  proved require descends(next, heights), are_edges_within(next, edges.size)
   claim result.next == old next
   claim adds_costs(edges, result.next, result.lengths)
+  claim never panics
+  claim terminates
 
-  order = parents_first(next)
+  order = parents_first(next, heights)
   lengths = measure(edges, next, order)
   spans = place_spans(next, order, pack_spans(next, order))
   Tree { next, lengths, spans }
 }
 
-// `positions` says where each node is in `nodes`.
-pub data Order { nodes: List<u32>, positions: List<Size> }
+pub fn Tree.parents_first(self) -> Order {
+  claim is_parents_first(@next, result)
+  claim never panics
+  claim terminates
 
-// Lists the nodes so that each comes after its next hop.
-pub fn parents_first(next: [Hop?]) -> Order {
-  claim is_parents_first(next, result)
-
-  hops = graph.Graph.of(next, (edit out, hop) => if hop is some(step) { out.add(step.node) })
-  nodes = hops.reverse_toposort() catch _ { panic("the next hops loop") }
-  var positions = List<Size>.filled(next.size, 0)
-  for at, node in nodes { positions[node] = at }
-  order = Order { nodes, positions }
-  if not is_parents_first(next, order) { panic("the nodes weren't sorted") }
-  order
+  parents_first(@next, proof_only(@lengths.map(length => Int(length.hops))))
 }
 
-fn is_parents_first(next: [Hop?], order: Order) -> Bool {
-  order.nodes.size == next.size
-    and order.positions.size == next.size
-    and (every at, node in order.nodes { node < next.size and order.positions[node] == at })
-    and every node, at in order.positions {
-      at < next.size
-        and order.nodes[at] == node
-        and if next[node] is some(hop) {
-          hop.node < next.size and order.positions[hop.node] < at
-        } else {
-          true
-        }
+// Lists the nodes so that each comes after its next hop, and otherwise the lowest first. Blocks
+// are built in this order, so another one would give other trees.
+fn parents_first(next: [Hop?], heights: ProofOnly<List<Int>>) -> Order {
+  proved require descends(next, heights)
+  claim is_parents_first(next, result)
+  claim never panics
+  claim terminates
+
+  var nodes = List<u32>(), is_listed = List.filled(next.size, false), climbed = List<Size>()
+  spec var positions: [Int] = List.filled(next.size, 0)
+  for start in 0..next.size {
+    invariant lists_parents_first(next, is_listed, nodes, positions) and climbed.is_empty()
+    invariant every node in 0..start { is_listed[node] }
+
+    var at = start
+    while not is_listed[at] {
+      invariant at < next.size and is_climb(next, heights, is_listed, climbed)
+      invariant if climbed.is_empty() {
+        at == start
+      } else {
+        climbed[0] == start and next[climbed[climbed.size - 1]]?.node == at
+      }
+
+      invariant every node in climbed { heights[at] < heights[node] }
+      decreases heights[at]
+
+      climbed.push(at)
+      at = next[at]?.node else break
     }
+
+    while climbed.pop() is some(node) {
+      invariant lists_parents_first(next, is_listed, nodes, positions)
+      invariant is_climb(next, heights, is_listed, climbed)
+      invariant if climbed.last() is some(top) and next[top] is some(hop) { is_listed[hop.node] }
+      invariant every earlier in 0..start { is_listed[earlier] }
+      invariant is_listed[start] or climbed.first() == start
+      decreases climbed.size
+
+      spec positions = positions.with_item_at(node, nodes.size)
+      nodes.push(u32(node))
+      is_listed[node] = true
+    }
+  }
+
+  Order { nodes, positions: proof_only(positions) }
 }
 
 fn measure(edges: [Edge], next: [Hop?], order: Order) -> List<Length> {
-  proved require is_parents_first(next, order)
+  proved require is_parents_first(next, order), are_edges_within(next, edges.size)
   claim counts_hops(next, result), adds_costs(edges, next, result)
+  claim every length in result {
+    length.hops < next.size and length.cost <= length.hops * max_cost
+  }
+
+  claim never panics
 
   var lengths = List.filled(next.size, Length { hops: 0, cost: 0 })
   for at, node in order.nodes {
@@ -79,6 +119,10 @@ fn measure(edges: [Edge], next: [Hop?], order: Order) -> List<Length> {
       }
     }
 
+    invariant every other, length in lengths {
+      length.hops <= order.positions[other] and length.cost <= length.hops * max_cost
+    }
+
     hop = next[node] else continue
     rest = lengths[hop.node]
     lengths[node] = Length { hops: rest.hops + 1, cost: rest.cost + edges[hop.edge].cost }
@@ -91,9 +135,18 @@ fn measure(edges: [Edge], next: [Hop?], order: Order) -> List<Length> {
 fn pack_spans(next: [Hop?], order: Order) -> List<Span> {
   proved require is_parents_first(next, order)
   claim spans_pack(next, result)
+  claim never panics
 
   var spans = List.filled(next.size, Span { first: 0, size: 1 }), total: Size = 0
+
+  // No size overflows, since each node is counted in the total or in one span that isn't packed.
+  spec var unpacked: [Int] = List.filled(next.size, 1)
   for at, node in reverse order.nodes {
+    invariant unpacked.size == next.size and unpacked.sum() + total == next.size
+    invariant every other in 0..next.size {
+      unpacked[other] == if order.positions[other] < at { spans[other].size } else { 0 }
+    }
+
     invariant spans.size == next.size and every span in spans { span.size > 0 }
     invariant every done in 0..next.size {
       if order.positions[done] >= at {
@@ -116,7 +169,12 @@ fn pack_spans(next: [Hop?], order: Order) -> List<Span> {
     }
 
     size = spans[node].size
+    prove every count in unpacked { count >= 0 }
+    spec unpacked = unpacked.with_item_at(node, 0)
+    prove unpacked.sum() >= 0
     if next[node] is some(hop) {
+      prove unpacked[hop.node] <= unpacked.sum()
+      spec unpacked = unpacked.with_item_at(hop.node, unpacked[hop.node] + size)
       spans[node].first = spans[hop.node].size
       spans[hop.node].size += size
     } else {
@@ -132,9 +190,15 @@ fn pack_spans(next: [Hop?], order: Order) -> List<Span> {
 fn place_spans(next: [Hop?], order: Order, packed: [Span]) -> List<Span> {
   proved require is_parents_first(next, order), spans_pack(next, packed)
   claim spans_nest(next, result)
+  claim every span in result { end_of(span) <= next.size }
+  claim never panics
 
   var spans = copy packed
   for at, node in order.nodes {
+    invariant every other in 0..next.size {
+      if order.positions[other] < at { end_of(spans[other]) <= next.size }
+    }
+
     invariant every other in 0..next.size {
       spans[other].size == packed[other].size
         and spans[other].first
@@ -254,4 +318,29 @@ pub spec fn adds_costs(edges: [Edge], next: [Hop?], lengths: [Length]) -> Bool {
       lengths[node].cost == 0
     }
   }
+}
+
+// Whether every hop leads to a lower node, so that the hops can't loop.
+pub spec fn descends(next: [Hop?], heights: [Int]) -> Bool {
+  next.size <= max_count and heights.size == next.size and every node in 0..next.size {
+    heights[node] >= 0
+      and if next[node] is some(hop) { hop.node < next.size and heights[hop.node] < heights[node] }
+  }
+}
+
+pub spec fn are_edges_within(next: [Hop?], edge_count: Int) -> Bool {
+  every node in 0..next.size {
+    if next[node] is some(hop) { hop.edge < edge_count }
+  }
+}
+
+pub spec fn is_parents_first(next: [Hop?], order: Order) -> Bool {
+  order.nodes.size == next.size <= max_count
+    and order.positions.size == next.size
+    and (every at, node in order.nodes { node < next.size and order.positions[node] == at })
+    and every node, at in order.positions {
+      0 <= at < next.size
+        and order.nodes[at] == node
+        and if next[node] is some(hop) { hop.node < next.size and order.positions[hop.node] < at }
+    }
 }

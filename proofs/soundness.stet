@@ -49,6 +49,20 @@ spec fn Plan.comes_before(self, color: Color, one: Int, other: Int) -> Bool {
   if color == :red { @level(one) > @level(other) } else { @level(one) < @level(other) }
 }
 
+// Falls with each hop. Red always lowers the rank. Blue raises it, until it leaves by a gate, and
+// that leads to a block whose own gate has a lower rank.
+spec fn height(seats: [Seat?], place: Seat?, color: Color) -> Int {
+  seat = place else return 0
+  if color == :red { return seat.rank + 1 }
+  gate_level = if seat.gate < seats.size and seats[seat.gate] is some(gate) {
+    gate.rank + 1
+  } else {
+    0
+  }
+
+  (gate_level + 1) * max_count - seat.rank
+}
+
 // What the check says of one node.
 proof fn node_was_checked(plan: Plan, color: Color, node: Int) {
   require plan.is_checked()

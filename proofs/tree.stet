@@ -1,6 +1,40 @@
 // Why a tree's spans and lengths tell the truth about its paths.
 part of tree
 
+// Like is_parents_first, for the nodes that are listed so far.
+spec fn lists_parents_first(
+  next: [Hop?],
+  is_listed: [Bool],
+  nodes: [u32],
+  positions: [Int],
+) -> Bool {
+  is_listed.size == next.size
+    and positions.size == next.size
+    and nodes.size == is_listed.count(flag => flag)
+    and (every at, node in nodes {
+      node < next.size and is_listed[node] and positions[node] == at
+    })
+    and every node, at in positions {
+      if is_listed[node] {
+        0 <= at < nodes.size
+          and nodes[at] == node
+          and if next[node] is some(hop) {
+            hop.node < next.size and is_listed[hop.node] and positions[hop.node] < at
+          }
+      }
+    }
+}
+
+// Whether each of these nodes leads to the next one, and none is listed yet.
+spec fn is_climb(next: [Hop?], heights: [Int], is_listed: [Bool], nodes: [Size]) -> Bool {
+  heights.size == next.size == is_listed.size
+    and (every node in nodes { node < next.size and not is_listed[node] })
+    and (every at in 1..nodes.size { next[nodes[at - 1]]?.node == nodes[at] })
+    and every later in 0..nodes.size {
+      every at in 0..later { heights[nodes[later]] < heights[nodes[at]] }
+    }
+}
+
 spec fn end_of(span: Span) -> Int { span.first + span.size }
 
 spec fn are_apart(one: Span, other: Span) -> Bool {
@@ -31,6 +65,8 @@ spec fn spans_pack(next: [Hop?], spans: [Span]) -> Bool {
         hop.node < next.size
           and spans[node].first > 0
           and end_of(spans[node]) <= spans[hop.node].size
+      } else {
+        end_of(spans[node]) <= next.size
       }
   }
 }
