@@ -1,7 +1,5 @@
-// The tree of shortest paths to the root, and the cycle that each other edge closes with it. Ears
-// are cut from these cycles.
-import graph
-import ./network { Edge, Hop }
+// The cycle that each edge closes with the tree of shortest paths. Ears are cut from these cycles.
+import ./network { Edge }
 import ./tree { Tree }
 
 // Follows an edge that isn't in the tree, and the shortest paths from its ends until they meet. The
@@ -11,17 +9,6 @@ pub data Cycle { cost: Int, edge: Size }
 // Ties go to the earlier edge, so that the trees depend on nothing but the input.
 pub fn is_cheaper(one: Cycle, other: Cycle) -> Bool {
   (one.cost, one.edge) < (other.cost, other.edge)
-}
-
-pub fn shortest_tree(network: graph.Network, edges: [Edge], root: Size) -> Tree {
-  // allow(slow-guard): the list of starts has one item.
-  paths = network.shortest_paths([root], edges.map(edge => edge.cost))
-  next = List<Hop?>.filled_by(network.graph.node_count, from => {
-    (node, edge) = try paths.last_step(from)
-    Hop { node, edge }
-  })
-
-  Tree.new(edges, next, proof_only([]))
 }
 
 // A cycle's top is its node that's nearest the root. This lists each cycle under the one or two of

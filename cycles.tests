@@ -1,14 +1,8 @@
-fn shortest_to_zero(node_count: Size, edges: [Edge]) -> Tree {
-  network = graph.Network.undirected(node_count, edges.map(edge => (edge.a, edge.b)))
-    else panic("the test's edges are in range")
-  shortest_tree(network, edges, 0)
-}
+import ./links { links_of }
+import ./shortest { shortest_tree }
 
-test "the shortest tree goes by cost, and not by hops" {
-  tree =
-    shortest_to_zero(4, [Edge { a: 0, b: 2, cost: 9 }, Edge { a: 0, b: 1 }, Edge { a: 1, b: 2 }])
-  expect tree.path(2) == [Hop { node: 1, edge: 2 }, Hop { node: 0, edge: 1 }]
-  expect tree.next[3] is none
+fn shortest_to_zero(node_count: Size, edges: [Edge]) -> Tree {
+  shortest_tree(links_of(node_count, edges), edges, 0)
 }
 
 test "a cycle is listed just below its top, on both sides" {

@@ -1,10 +1,9 @@
-import graph
-import ./cycles { shortest_tree }
+import ./links { links_of }
+import ./shortest { shortest_tree }
 
 fn seats_toward_zero(node_count: Size, pairs: [(Int, Int)]) -> List<Seat?> {
-  network = graph.Network.undirected(node_count, pairs) else panic("the test's edges are in range")
   edges = pairs.map(((a, b)) => Edge { a, b })
-  seat_nodes(edges, shortest_tree(network, edges, 0), 0)
+  seat_nodes(edges, shortest_tree(links_of(node_count, edges), edges, 0), 0)
 }
 
 test "a ring is one ear, and its colors run opposite ways" {

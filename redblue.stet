@@ -10,12 +10,12 @@ pub module
 
 part rules
 
-import graph
-import ./cycles { shortest_tree }
 import ./ears { seat_nodes }
+import ./links { links_of }
 import ./network { cost_of, is_loop_free, leads, max_count, runs_into }
 import ./seats { Seat }
 import ./shortcuts { take_shortcuts }
+import ./shortest { shortest_tree }
 import ./soundness { Plan, color_tree, is_sound }
 import ./tree { Tree, adds_costs }
 
@@ -87,8 +87,7 @@ pub fn Trees.new(node_count: Size, edges: [Edge], root: Int) -> Trees fails Prob
   if not 0 <= root < node_count { fail :bad_root(root) }
   if edges.find_where(edge => not edge.is_within(node_count)) is some(edge) { fail :bad_edge(edge) }
 
-  links = graph.Network.undirected(node_count, edges.map(edge => (edge.a, edge.b)))
-    else panic("the sizes and the edges were checked")
+  links = links_of(node_count, edges)
   shortest = shortest_tree(links, edges, root)
   var seats = seat_nodes(edges, shortest, root)
   take_shortcuts(links, edges, edit seats)
