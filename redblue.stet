@@ -15,7 +15,9 @@ import ./links { links_of }
 import ./network { cost_of, is_loop_free, leads, max_count, runs_into }
 import ./seats { Seat }
 import ./shortcuts { take_shortcuts }
-import ./shortest { shortest_tree }
+import ./shortest {
+  is_shortest, no_way_is_cheaper, route_reaches_root, shortest_tree, spans_network,
+}
 import ./soundness { Plan, color_tree, is_sound }
 import ./tree { Tree, adds_costs }
 
@@ -55,9 +57,12 @@ pub type Trees {
   blue: Tree,
   shortest_costs: List<network.Cost>,
   seats: ProofOnly<List<Seat?>>,
+  shortest: ProofOnly<Tree>,
 }
   claim @seats.size == @node_count <= max_count and @plan().is_checked()
-  claim @shortest_costs.size == @node_count
+  claim @shortest_costs.size == @shortest.next.size == @node_count
+    and every node, cost in @shortest_costs { cost == @shortest.lengths[node].cost }
+  claim spans_network(@shortest, @edges, @root) and is_shortest(@shortest, @edges)
   claim adds_costs(@edges, @red.next, @red.lengths)
     and adds_costs(@edges, @blue.next, @blue.lengths)
 
@@ -98,7 +103,16 @@ pub fn Trees.new(node_count: Size, edges: [Edge], root: Int) -> Trees fails Prob
   red = color_tree(edges, proof_only(root), seats, :red)
   blue = color_tree(edges, proof_only(root), seats, :blue)
   shortest_costs = shortest.lengths.map(length => length.cost)
-  Trees { node_count, root, edges, red, blue, shortest_costs, seats: proof_only(seats) }
+  Trees {
+    node_count,
+    root,
+    edges,
+    red,
+    blue,
+    shortest_costs,
+    seats: proof_only(seats),
+    shortest: proof_only(shortest),
+  }
 }
 
 fn Trees.tree(self, color: Color) -> read Tree {

@@ -139,6 +139,49 @@ pub proof fn a_detour_is_the_cheaper_color(
   }
 }
 
+// No way to the root costs less than `shortest_cost`.
+pub proof fn no_way_beats_the_shortest_cost(trees: Trees, node: Size, way: [Hop]) {
+  require node < trees.node_count, leads(trees.edges, node, way, trees.root)
+  claim trees.shortest_cost(node) is some(cost) and cost <= cost_of(trees.edges, way)
+
+  no_node_is_left_out(trees, node, way)
+  no_way_is_cheaper(trees.shortest, trees.edges, trees.root, node, way)
+}
+
+// Some way to the root costs just that much.
+pub proof fn some_way_has_the_shortest_cost(trees: Trees, node: Size) {
+  require node < trees.node_count
+  claim trees.is_connected(node) == (trees.shortest_cost(node) is not none)
+  claim if trees.shortest_cost(node) is some(cost) {
+    any way: List<Hop> {
+      leads(trees.edges, node, way, trees.root) and cost_of(trees.edges, way) == cost
+    }
+  }
+
+  if trees.is_connected(node) {
+    soundness.color_reaches_root(trees.plan(), :red, node)
+    no_way_is_cheaper(trees.shortest, trees.edges, trees.root, node, trees.red.route(node))
+    route_reaches_root(trees.shortest, trees.edges, trees.root, node)
+    tree.route_is_measured(trees.shortest, trees.edges, node)
+  }
+}
+
+// A detour's `extra_cost` is how much more it costs than that, and is never negative.
+pub proof fn extra_cost_is_true(trees: Trees, node: Size, failure: Failure) {
+  require node < trees.node_count, trees.has(failure)
+  claim if trees.detour(node, failure) is some(detour) {
+    trees.shortest_cost(node) is some(cost)
+      and detour.extra_cost == detour.length.cost - cost
+      and detour.extra_cost >= 0
+  }
+
+  if trees.detour(node, failure) is some(detour) {
+    soundness.color_reaches_root(trees.plan(), detour.color, node)
+    no_way_beats_the_shortest_cost(trees, node, trees.tree(detour.color).route(node))
+    tree.route_is_measured(trees.tree(detour.color), trees.edges, node)
+  }
+}
+
 // When both colors survive and cost the same, the detour is red.
 pub proof fn a_tie_goes_to_red(trees: Trees, node: Size, failure: Failure) {
   require node < trees.node_count, trees.has(failure)
