@@ -8,6 +8,7 @@ import ./cycles { Cycle, cycles_below_tops, is_cheaper }
 import ./network { Edge, Hop }
 import ./ring { Ring }
 import ./seats { Seat, Way, cost_to_gate }
+import ./shortest { spans_network }
 import ./tree { Tree }
 
 // A path whose first and last nodes are built already. Red runs toward the first, and blue toward
@@ -27,6 +28,8 @@ type Builder {
 }
 
 pub fn seat_nodes(edges: [Edge], shortest: Tree, root: Size) -> List<Seat?> {
+  proved require spans_network(shortest, edges, root)
+
   node_count = shortest.next.size
   var builder = Builder {
     edges,

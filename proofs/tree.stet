@@ -104,7 +104,14 @@ proof fn spans_grow_along_paths(tree: Tree, from: Int, node: Int) {
   if tree.step(from) is some(hop) { spans_grow_along_paths(tree, hop.node, node) }
 }
 
-proof fn depth_falls_along_paths(tree: Tree, from: Int, node: Int) {
+pub proof fn reach_is_transitive(tree: Tree, from: Int, middle: Int, to: Int) {
+  claim if tree.reaches(from, middle) and tree.reaches(middle, to) { tree.reaches(from, to) }
+  decreases tree.depth(from)
+
+  if tree.step(from) is some(hop) { reach_is_transitive(tree, hop.node, middle, to) }
+}
+
+pub proof fn depth_falls_along_paths(tree: Tree, from: Int, node: Int) {
   claim if tree.reaches(from, node) and from != node { tree.depth(node) < tree.depth(from) }
   decreases tree.depth(from)
 
