@@ -4,12 +4,16 @@
 // just below its top is built, the ear has two different ends, and so belongs to the same block.
 // Of the cycles that are ready in this way, the cheapest goes first, which keeps paths short. When
 // none is ready, the block is complete.
-import ./cycles { Cycle, cycles_below_tops, is_cheaper }
-import ./network { Edge, Hop }
-import ./ring { Ring }
+part proofs/ears
+
+import ./cycles {
+  Cycle, are_cycles, cycles_below_tops, is_cheaper, is_tree_edge, lists_cycles, straddles,
+}
+import ./network { Color, Edge, Hop, crosses, max_cost, max_count }
+import ./ring { Lineup, Ring }
 import ./seats { Seat, Way, cost_to_gate }
-import ./shortest { spans_network }
-import ./tree { Tree }
+import ./shortest { is_attached, route_reaches_root, spans_network }
+import ./tree { Tree, depth_falls_along_paths, reach_is_transitive, reached_nodes_are_in_line }
 
 // A path whose first and last nodes are built already. Red runs toward the first, and blue toward
 // the last. `edges[i]` follows `nodes[i]`. The edge at `middle` closes the cycle, and the others
@@ -25,7 +29,12 @@ type Builder {
   // The order of the block that's being built. It starts and ends at the gate.
   ring: Ring,
   next_rank: Size = 0,
+  // The seats as they were before this block.
+  earlier: ProofOnly<List<Seat?>> = proof_only([]),
 }
+  claim spans_network(@shortest, @edges, @root) and are_cycles(@shortest, @edges, @cycles)
+  claim lists_cycles(@shortest, @edges, @root, @cycles, @edges.size)
+  claim @seats.size == @ring.lineup.capacity() == @shortest.next.size
 
 pub fn seat_nodes(edges: [Edge], shortest: Tree, root: Size) -> List<Seat?> {
   proved require spans_network(shortest, edges, root)
@@ -55,8 +64,9 @@ fn Builder.is_built(self, node: Size) -> Bool { node == @root or @seats[node] is
 fn Builder.add_block(edit self, first: Size, to_gate: Hop) {
   gate = to_gate.node
   @ring.restart(gate)
+  @earlier = proof_only(@seats)
   if @cycles[first].min_by(cycle => cycle.cost) is some(cheapest) {
-    @add_ears(gate, cheapest)
+    @add_ears(cheapest)
   } else {
     // The edge is on no cycle, so it's a bridge, and both colors have to cross it.
     way = Way { hop: to_gate, cost: @edges[to_gate.edge].cost }
@@ -72,27 +82,100 @@ fn Builder.add_block(edit self, first: Size, to_gate: Hop) {
 }
 
 // Only the first ear may have the gate at both ends.
-fn Builder.add_ears(edit self, gate: Size, first: Cycle) {
-  var ready = Heap<Cycle>.of([first], is_cheaper)
-  while ready.pop(is_cheaper) is some(cycle) {
+fn Builder.add_ears(edit self, first: Cycle) {
+  proved require @is_growing(), @has_two_ways(), @ring.lineup.size() == 1, @is_ready(first)
+  claim @is_growing(), @has_two_ways(), @is_complete(), @has_built_ends(first)
+  claim @ring.start == old @ring.start
+  claim never panics
+  claim terminates
+
+  var ready = Heap<Cycle>()
+  release([first], edit ready)
+  while not ready.is_empty() {
+    invariant @is_growing() and @has_two_ways() and @ring.start == old @ring.start
+    invariant @are_ready(ready.items())
+    invariant @has_built_ends(first) or ready.items().has(first)
+    invariant @is_complete_apart_from(ready.items())
+    decreases (@seats.size - @ring.lineup.size(), ready.size)
+
+    spec before = self
+    spec waiting = ready.items()
+    cycle = take_cheapest(edit ready)
     edge = @edges[cycle.edge]
     if @is_built(edge.a) and @is_built(edge.b) { continue }
-    ear = @ear_through(gate, cycle.edge)
-    @add_ear(gate, ear)
-    for node in ear.nodes[1..ear.nodes.size - 1] {
-      for released in @cycles[node] { ready.push(released, is_cheaper) }
+    ear = @ear_through(cycle)
+    @add_ear(ear)
+    prove @has_built_ends(cycle)
+    proof progress_is_kept(before, self)
+    prove @are_ready(ready.items())
+    spec left = ready.items()
+    for at in 1..ear.nodes.size - 1 {
+      invariant @are_ready(ready.items()) and every kept in left { ready.items().has(kept) }
+      invariant every done in 1..at {
+        every released in @cycles[ear.nodes[done]] { ready.items().has(released) }
+      }
+
+      prove @is_in_block(ear.nodes[at])
+      prove @are_ready(@cycles[ear.nodes[at]])
+      release(@cycles[ear.nodes[at]], edit ready)
+    }
+
+    prove every node in 0..@seats.size {
+      if before.is_in_block(node) {
+        every released in @cycles[node] { @has_built_ends(released) or left.has(released) }
+      }
     }
   }
 }
 
-fn Builder.ear_through(self, gate: Size, edge: Size) -> Ear {
+fn release(cycles: [Cycle], edit ready: Heap<Cycle>) {
+  claim every cycle in ready.items() { (old ready).items().has(cycle) or cycles.has(cycle) }
+  claim every cycle in (old ready).items() { ready.items().has(cycle) }
+  claim every cycle in cycles { ready.items().has(cycle) }
+  claim never panics
+
+  for at, cycle in cycles {
+    invariant is_permutation(ready.items(), (old ready).items() + cycles[..at])
+
+    ready.push(cycle, is_cheaper)
+  }
+
+  proof permutation_has_same_items(ready.items(), (old ready).items() + cycles)
+}
+
+fn take_cheapest(edit ready: Heap<Cycle>) -> Cycle {
+  proved require not ready.is_empty()
+  claim (old ready).items().has(result), ready.size < old ready.size
+  claim every cycle in ready.items() { (old ready).items().has(cycle) }
+  claim every cycle in (old ready).items() { cycle == result or ready.items().has(cycle) }
+  claim never panics
+
+  cycle = ready.pop(is_cheaper) else panic("the heap isn't empty")
+  proof permutation_has_same_items(ready.items() + [cycle], (old ready).items())
+  cycle
+}
+
+fn Builder.ear_through(self, cycle: Cycle) -> Ear {
+  proved require @is_growing(), @is_ready(cycle), not @has_built_ends(cycle)
+  claim @is_ear(result), result.edges[result.middle] == cycle.edge
+  claim never panics
+  claim terminates
+
+  spec opening = @opening_of(cycle)
+  proof ready_cycle_is_behind_gate(self, cycle, opening)
+  edge = cycle.edge
   var low = @climb(@edges[edge].a), high = @climb(@edges[edge].b)
-  if not @is_red_end(gate, low.end, high.end) { swap(edit low, edit high) }
-  Ear {
+  proof climbs_make_an_ear(self, cycle, opening, low, high)
+  if not @is_red_end(low.end, high.end) { swap(edit low, edit high) }
+  spec high_half = high
+  ear = Ear {
     nodes: [low.end] + low.nodes.reversed() + high.nodes + [high.end],
     edges: low.edges.reversed() + [edge] + high.edges,
     middle: low.edges.size,
   }
+
+  proof joined_climbs_are_an_ear(self, edge, low, high_half, ear)
+  ear
 }
 
 // The nodes of a shortest path that aren't built yet, the edge that leaves each, and the built
@@ -100,9 +183,23 @@ fn Builder.ear_through(self, gate: Size, edge: Size) -> Ear {
 data Climb { nodes: List<Size> = [], edges: List<Size> = [], end: Size }
 
 fn Builder.climb(self, from: Size) -> Climb {
+  proved require from < @seats.size, is_attached(@shortest, @root, from)
+  claim @is_climb(result), result.start() == from
+  claim result.end == first_built(@shortest, @root, @seats, from), @is_built(result.end)
+  claim never panics
+  claim terminates
+
   var climb = Climb { end: from }
   while not @is_built(climb.end) {
+    invariant @is_climb(climb)
+      and climb.start() == from
+      and is_attached(@shortest, @root, climb.end)
+    invariant first_built(@shortest, @root, @seats, climb.end)
+      == first_built(@shortest, @root, @seats, from)
+    decreases @shortest.depth(climb.end)
+
     hop = @shortest.next[climb.end] else panic("a cycle's nodes are connected to the root")
+    proof reach_is_transitive(@shortest, from, climb.end, hop.node)
     climb.nodes.push(climb.end)
     climb.edges.push(hop.edge)
     climb.end = hop.node
@@ -113,35 +210,113 @@ fn Builder.climb(self, from: Size) -> Climb {
 
 // Whether red should leave an ear by this end, and blue by the other. The gate is at both ends of
 // the order, so an ear that touches it can run whichever way is cheaper.
-fn Builder.is_red_end(self, gate: Size, end: Size, other: Size) -> Bool {
-  if end != gate and other != gate { return @ring.precedes(end, other) }
-  @exit_cost(gate, end, other) <= @exit_cost(gate, other, end)
+fn Builder.is_red_end(self, end: Size, other: Size) -> Bool {
+  proved require @is_growing(), @ring.lineup.has(end), @ring.lineup.has(other)
+  proved require end != other or end == @ring.start
+  claim if result { @may_link(end, other) } else { @may_link(other, end) }
+  claim never panics
+
+  if end != @ring.start and other != @ring.start { return @ring.precedes(end, other) }
+  @exit_cost(end, other) <= @exit_cost(other, end)
 }
 
-fn Builder.exit_cost(self, gate: Size, red_end: Size, blue_end: Size) -> Int {
-  cost_to_gate(@seats, gate, red_end, :red) + cost_to_gate(@seats, gate, blue_end, :blue)
+fn Builder.exit_cost(self, red_end: Size, blue_end: Size) -> Int {
+  proved require @is_growing(), @ring.lineup.has(red_end), @ring.lineup.has(blue_end)
+  claim never panics
+
+  @cost_to_gate(red_end, :red) + @cost_to_gate(blue_end, :blue)
 }
 
-fn Builder.add_ear(edit self, gate: Size, ear: Ear) {
-  Ear { nodes, edges, middle } = ear
+fn Builder.cost_to_gate(self, from: Size, color: Color) -> Int {
+  proved require @is_growing(), @ring.lineup.has(from)
+  claim 0 <= result <= (@ring.lineup.size() - 1) * max_cost
+  claim never panics
+
+  cost_to_gate(@seats, @ring.start, from, color)
+}
+
+fn Builder.add_ear(edit self, ear: Ear) {
+  proved require @is_growing(), @has_two_ways(), @is_ear(ear)
+  claim @is_growing(), @has_two_ways(), @ring.start == old @ring.start
+  claim @ring.lineup.size() > (old @ring.lineup).size()
+  claim every node in 0..@seats.size {
+    @ring.lineup.has(node) == ((old @ring.lineup).has(node) or ear.is_inner(node))
+  }
+
+  claim never panics
+
+  spec before = self
+  red_cost = @cost_to_gate(ear.nodes[0], :red)
+  blue_cost = @cost_to_gate(ear.nodes[ear.nodes.size - 1], :blue)
+  put_in_order(edit @ring, ear)
+  seat_ear(@edges, edit @seats, @ring.start, ear, red_cost, blue_cost)
+  proof ear_keeps_growing(before, self, ear)
+}
+
+// Anywhere between the ends would be correct. Putting each node right beside the next hop of its
+// shortest path keeps neighbors close in the order, which makes for shorter paths.
+fn put_in_order(edit ring: Ring, ear: Ear) {
+  proved require ear.fits(ring.lineup)
+  claim ring.start == old ring.start
+  claim ear.is_placed(old ring.lineup, ring.lineup, ear.middle, ear.middle + 1)
+  claim never panics
+
+  Ear { nodes, middle, .. } = ear
   last = nodes.size - 1
+  for at in 1..middle + 1 {
+    invariant ring.start == old ring.start
+      and ear.is_placed(old ring.lineup, ring.lineup, at - 1, last)
 
-  // Anywhere between the ends would be correct. Putting each node right beside the next hop of its
-  // shortest path keeps neighbors close in the order, which makes for shorter paths.
-  for at in 1..=middle { @ring.insert_after(nodes[at - 1], nodes[at]) }
-  for at in reverse middle + 1..last { @ring.insert_before(nodes[at + 1], nodes[at]) }
+    ring.insert_after(nodes[at - 1], nodes[at])
+  }
 
-  var red_cost = cost_to_gate(@seats, gate, nodes[0], :red)
-  var blue_cost = cost_to_gate(@seats, gate, nodes[last], :blue)
-  for edge in edges { blue_cost += @edges[edge].cost }
-  for at in 1..last {
-    red_cost += @edges[edges[at - 1]].cost
-    blue_cost -= @edges[edges[at - 1]].cost
-    @seats[nodes[at]] = Seat {
+  for at in reverse middle + 1..last {
+    invariant ring.start == old ring.start
+      and ear.is_placed(old ring.lineup, ring.lineup, middle, at)
+
+    ring.insert_before(nodes[at + 1], nodes[at])
+  }
+}
+
+// The costs are those from the ear's ends to the gate.
+fn seat_ear(
+  edges: [Edge],
+  edit seats: [Seat?],
+  gate: Size,
+  ear: Ear,
+  red_exit: Int,
+  blue_exit: Int,
+) {
+  spec limit = max(red_exit, blue_exit) + (ear.nodes.size - 2) * max_cost
+
+  proved require ear.has_shape(seats.size), every edge in ear.edges { edge < edges.size }
+  proved require red_exit >= 0, blue_exit >= 0, limit <= max_count * max_cost
+  claim every node in 0..seats.size { ear.is_inner(node) or seats[node] == (old seats)[node] }
+  claim every at in 1..ear.nodes.size - 1 { ear.is_seat_at(at, seats[ear.nodes[at]], gate, limit) }
+  claim never panics
+
+  nodes = ear.nodes
+  var red_cost = red_exit, blue_cost = blue_exit
+  for at, edge in ear.edges {
+    invariant blue_cost
+      == blue_exit + total_cost(edges, ear.edges, 0) - total_cost(edges, ear.edges, at)
+
+    blue_cost += edges[edge].cost
+  }
+
+  for at in 1..nodes.size - 1 {
+    invariant 0 <= red_cost <= red_exit + (at - 1) * max_cost
+    invariant blue_cost == blue_exit + total_cost(edges, ear.edges, at - 1)
+    invariant every node in 0..seats.size { ear.is_inner(node) or seats[node] == (old seats)[node] }
+    invariant every done in 1..at { ear.is_seat_at(done, seats[nodes[done]], gate, limit) }
+
+    red_cost += edges[ear.edges[at - 1]].cost
+    blue_cost -= edges[ear.edges[at - 1]].cost
+    seats[nodes[at]] = Seat {
       gate,
       rank: 0,  // This isn't known until the block is complete.
-      red: Way { hop: Hop { node: nodes[at - 1], edge: edges[at - 1] }, cost: red_cost },
-      blue: Way { hop: Hop { node: nodes[at + 1], edge: edges[at] }, cost: blue_cost },
+      red: Way { hop: Hop { node: nodes[at - 1], edge: ear.edges[at - 1] }, cost: red_cost },
+      blue: Way { hop: Hop { node: nodes[at + 1], edge: ear.edges[at] }, cost: blue_cost },
     }
   }
 }

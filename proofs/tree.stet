@@ -111,6 +111,16 @@ pub proof fn reach_is_transitive(tree: Tree, from: Int, middle: Int, to: Int) {
   if tree.step(from) is some(hop) { reach_is_transitive(tree, hop.node, middle, to) }
 }
 
+pub proof fn reached_nodes_are_in_line(tree: Tree, from: Int, one: Int, other: Int) {
+  claim if tree.reaches(from, one) and tree.reaches(from, other) {
+    tree.reaches(one, other) or tree.reaches(other, one)
+  }
+
+  decreases tree.depth(from)
+
+  if tree.step(from) is some(hop) { reached_nodes_are_in_line(tree, hop.node, one, other) }
+}
+
 pub proof fn depth_falls_along_paths(tree: Tree, from: Int, node: Int) {
   claim if tree.reaches(from, node) and from != node { tree.depth(node) < tree.depth(from) }
   decreases tree.depth(from)
