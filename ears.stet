@@ -4,15 +4,17 @@
 // just below its top is built, the ear has two different ends, and so belongs to the same block.
 // Of the cycles that are ready in this way, the cheapest goes first, which keeps paths short. When
 // none is ready, the block is complete.
-part proofs/ears
+part proofs/blocks, proofs/ears
 
 import ./cycles {
-  Cycle, are_cycles, cycles_below_tops, is_cheaper, is_tree_edge, lists_cycles, straddles,
+  Cycle, are_cycles, below_top, cycles_below_tops, is_cheaper, is_listed, is_tree_edge,
+  lists_cycles, skipping_keeps_below_top, straddles,
 }
 import ./network { Color, Edge, Hop, crosses, max_cost, max_count }
 import ./ring { Lineup, Ring }
-import ./seats { Seat, Way, cost_to_gate }
+import ./seats { Seat, Seating, Way, are_ranked, cost_to_gate }
 import ./shortest { is_attached, route_reaches_root, spans_network }
+import ./soundness { is_sound, is_well_seated, respects_gates }
 import ./tree { Tree, depth_falls_along_paths, reach_is_transitive, reached_nodes_are_in_line }
 
 // A path whose first and last nodes are built already. Red runs toward the first, and blue toward
@@ -28,7 +30,7 @@ type Builder {
   seats: List<Seat?>,
   // The order of the block that's being built. It starts and ends at the gate.
   ring: Ring,
-  next_rank: Size = 0,
+  by_rank: List<Size> = [],
   // The seats as they were before this block.
   earlier: ProofOnly<List<Seat?>> = proof_only([]),
 }
@@ -36,8 +38,12 @@ type Builder {
   claim lists_cycles(@shortest, @edges, @root, @cycles, @edges.size)
   claim @seats.size == @ring.lineup.capacity() == @shortest.next.size
 
-pub fn seat_nodes(edges: [Edge], shortest: Tree, root: Size) -> List<Seat?> {
+pub fn seat_nodes(edges: [Edge], shortest: Tree, root: Size) -> Seating {
   proved require spans_network(shortest, edges, root)
+  claim result.seats.size == shortest.next.size
+  claim is_sound(edges, root, result.seats), are_ranked(result.seats, result.by_rank)
+  claim never panics
+  claim terminates
 
   node_count = shortest.next.size
   var builder = Builder {
@@ -49,35 +55,69 @@ pub fn seat_nodes(edges: [Edge], shortest: Tree, root: Size) -> List<Seat?> {
     ring: Ring.new(node_count, root),
   }
 
-  for node in shortest.parents_first().nodes {
+  proof nothing_crosses_the_root(shortest, edges, root)
+  order = shortest.parents_first()
+  for at, node in order.nodes {
+    invariant are_whole_blocks(shortest, edges, root, builder.seats, builder.by_rank)
+    invariant every done in 0..node_count {
+      if order.positions[done] < at and shortest.next[done] is not none {
+        builder.seats[done] is not none
+      }
+    }
+
     if shortest.next[node] is some(hop) and not builder.is_built(node) {
       builder.add_block(node, hop)
     }
   }
 
-  builder.seats
+  proof whole_network_is_sound(shortest, edges, root, builder.seats, builder.by_rank)
+  Seating { seats: builder.seats, by_rank: builder.by_rank }
 }
 
 fn Builder.is_built(self, node: Size) -> Bool { node == @root or @seats[node] is not none }
 
 // Adds the block that has the first hop of this node's shortest path. That hop leads to its gate.
 fn Builder.add_block(edit self, first: Size, to_gate: Hop) {
+  proved require are_whole_blocks(@shortest, @edges, @root, @seats, @by_rank)
+  proved require first < @seats.size, @shortest.next[first] == to_gate
+  proved require not is_built(@root, @seats, first), is_built(@root, @seats, to_gate.node)
+  claim are_whole_blocks(@shortest, @edges, @root, @seats, @by_rank)
+  claim @seats[first] is not none
+  claim every node, seat in old @seats { seat is none or @seats[node] == seat }
+  claim never panics
+  claim terminates
+
   gate = to_gate.node
   @ring.restart(gate)
   @earlier = proof_only(@seats)
   if @cycles[first].min_by(cycle => cycle.cost) is some(cheapest) {
+    prove @is_opening(first) and @cycles[first].has(cheapest)
     @add_ears(cheapest)
+    proof first_node_is_built(self, cheapest, first)
   } else {
     // The edge is on no cycle, so it's a bridge, and both colors have to cross it.
     way = Way { hop: to_gate, cost: @edges[to_gate.edge].cost }
     @seats[first] = Seat { gate, rank: 0, red: way, blue: way }
     @ring.insert_after(gate, first)
+    prove @is_growing() and @is_bridge(first)
   }
 
-  for node in @ring.nodes() {
+  spec block = self
+  @rank_block()
+  proof block_is_whole(block, first, @seats, @by_rank)
+}
+
+fn Builder.rank_block(edit self) {
+  proved require @is_growing()
+  claim has_ranks(old self, @seats, @by_rank, @ring.lineup.size() - 1)
+  claim never panics
+
+  for at, node in @ring.nodes() {
+    invariant has_ranks(old self, @seats, @by_rank, at)
+
     edit seat = @seats[node] else panic("a node is seated as it joins the ring")
-    seat.rank = @next_rank
-    @next_rank += 1
+    seat.rank = @by_rank.size
+    @by_rank.push(node)
   }
 }
 

@@ -3,7 +3,7 @@ import ./shortest { shortest_tree }
 
 fn seats_toward_zero(node_count: Size, pairs: [(Int, Int)]) -> List<Seat?> {
   edges = pairs.map(((a, b)) => Edge { a, b })
-  seat_nodes(edges, shortest_tree(links_of(node_count, edges), edges, 0), 0)
+  seat_nodes(edges, shortest_tree(links_of(node_count, edges), edges, 0), 0).seats
 }
 
 test "a ring is one ear, and its colors run opposite ways" {

@@ -94,8 +94,9 @@ pub fn Trees.new(node_count: Size, edges: [Edge], root: Int) -> Trees fails Prob
 
   links = links_of(node_count, edges)
   shortest = shortest_tree(links, edges, root)
-  var seats = seat_nodes(edges, shortest, root)
-  take_shortcuts(links, edges, edit seats)
+  var seating = seat_nodes(edges, shortest, root)
+  take_shortcuts(links, edges, edit seating.seats, seating.by_rank)
+  seats = take seating.seats
   if seats.size != node_count or not is_sound(edges, root, seats) {
     panic("the ears gave an unsound order")
   }

@@ -13,6 +13,9 @@ pub data Way { hop: Hop, cost: Int }
 // block, and has a lower rank than the nodes behind it.
 pub data Seat { gate: Size, rank: Size, red: Way, blue: Way }
 
+// Each node's seat, and the nodes that have one, in order of rank.
+pub data Seating { seats: List<Seat?>, by_rank: List<Size> }
+
 pub fn Seat.way(self, color: Color) -> edit Way {
   match color {
     :red => @red
@@ -35,4 +38,15 @@ pub fn may_hop(seats: [Seat?], from: Seat, to: Size, color: Color) -> Bool {
     :red => seat.rank < from.rank
     :blue => seat.rank > from.rank
   }
+}
+
+// Whether the list has each node that has a seat, at that seat's rank, and no others.
+pub spec fn are_ranked(seats: [Seat?], by_rank: [Size]) -> Bool {
+  by_rank.size <= seats.size
+    and (every rank, node in by_rank {
+      node < seats.size and seats[node] is some(seat) and seat.rank == rank
+    })
+    and every node, place in seats {
+      if place is some(seat) { seat.rank < by_rank.size and by_rank[seat.rank] == node }
+    }
 }

@@ -4,12 +4,7 @@ import graph
 import ./network { Color, Edge, Hop }
 import ./seats { Seat, Way, cost_to_gate, may_hop }
 
-pub fn take_shortcuts(links: graph.Network, edges: [Edge], edit seats: [Seat?]) {
-  var by_rank = List<Size>.filled(seats.count(seat => seat is not none), 0)
-  for node, seat in seats {
-    if seat?.rank is some(rank) { by_rank[rank] = node }
-  }
-
+pub fn take_shortcuts(links: graph.Network, edges: [Edge], edit seats: [Seat?], by_rank: [Size]) {
   // In these orders, a node's choices all have their final costs by the time that it chooses.
   for node in by_rank { choose_way(links, edges, edit seats, node, :red) }
   for node in reverse by_rank { choose_way(links, edges, edit seats, node, :blue) }

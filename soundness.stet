@@ -18,7 +18,7 @@ pub fn is_sound(edges: [Edge], root: Size, seats: [Seat?]) -> Bool {
 }
 
 // The gates lead to the root, and both next hops cross real edges and keep to the order.
-fn is_well_seated(edges: [Edge], root: Size, seats: [Seat?], node: Size) -> Bool {
+pub fn is_well_seated(edges: [Edge], root: Size, seats: [Seat?], node: Size) -> Bool {
   seat = seats[node] else return true
   seat.gate < seats.size
     and seat.rank < seats.size
@@ -37,7 +37,7 @@ fn is_safe_hop(edges: [Edge], seats: [Seat?], node: Size, seat: Seat, color: Col
 
 // Whether crossing this edge can't get around a gate or a bridge, or reach a node that was left
 // out.
-fn respects_gates(root: Size, seats: [Seat?], edge: Size, from: Size, to: Size) -> Bool {
+pub fn respects_gates(root: Size, seats: [Seat?], edge: Size, from: Size, to: Size) -> Bool {
   if to == from or seats[to]?.gate == from { return true }
   seat = seats[from] else return from != root and to != root and seats[to] is none
 
