@@ -77,6 +77,9 @@ pub fn Trees.new(node_count: Size, edges: [Edge], root: Int) -> Trees fails Prob
     result.node_count == node_count and result.root == root and result.edges == edges
   }
 
+  claim never panics
+  claim terminates
+
   // Of several problems, the size is reported first, then the root, and then the first bad edge.
   claim if node_count > 1 << 30 or edges.size > 1 << 30 {
     fails :too_large
@@ -95,8 +98,10 @@ pub fn Trees.new(node_count: Size, edges: [Edge], root: Int) -> Trees fails Prob
   links = links_of(node_count, edges)
   shortest = shortest_tree(links, edges, root)
   var seating = seat_nodes(edges, shortest, root)
-  take_shortcuts(links, edges, edit seating.seats, seating.by_rank)
+  take_shortcuts(links, edges, proof_only(root), edit seating.seats, seating.by_rank)
   seats = take seating.seats
+
+  // This is proved to pass. It still runs, for the sake of builds that skip the proofs.
   if seats.size != node_count or not is_sound(edges, root, seats) {
     panic("the ears gave an unsound order")
   }
