@@ -10,6 +10,7 @@ pub module
 
 part rules
 
+import cost
 import ./ears { seat_nodes }
 import ./links { links_of }
 import ./network { cost_of, is_loop_free, leads, max_count, runs_into }
@@ -61,7 +62,7 @@ pub type Trees {
 }
   claim @seats.size == @node_count <= max_count and @plan().is_checked()
   claim @shortest_costs.size == @shortest.next.size == @node_count
-    and every node, cost in @shortest_costs { cost == @shortest.lengths[node].cost }
+    and every node in 0..@node_count { @shortest_costs[node] == @shortest.lengths[node].cost }
   claim spans_network(@shortest, @edges, @root) and is_shortest(@shortest, @edges)
   claim adds_costs(@edges, @red.next, @red.lengths)
     and adds_costs(@edges, @blue.next, @blue.lengths)
@@ -128,10 +129,13 @@ fn Trees.tree(self, color: Color) -> read Tree {
   }
 }
 
+// A step is an iteration of a loop, so the calls below that claim none take constant time.
+
 // Whether the node has a path to the root while nothing has failed.
 pub fn Trees.is_connected(self, node: Size) -> Bool {
   require node < @node_count
   claim never panics
+  claim cost.steps() <= 0
 
   node == @root or @red.next[node] is not none
 }
@@ -140,6 +144,7 @@ pub fn Trees.is_connected(self, node: Size) -> Bool {
 pub fn Trees.next_hop(self, node: Size, color: Color) -> Hop? {
   require node < @node_count
   claim never panics
+  claim cost.steps() <= 0
 
   @tree(color).next[node]
 }
@@ -148,6 +153,7 @@ pub fn Trees.next_hop(self, node: Size, color: Color) -> Hop? {
 pub fn Trees.path(self, node: Size, color: Color) -> List<Hop>? {
   require node < @node_count
   claim never panics
+  claim terminates
 
   if @is_connected(node) { @tree(color).path(node) } else { none }
 }
@@ -156,6 +162,7 @@ pub fn Trees.path(self, node: Size, color: Color) -> List<Hop>? {
 pub fn Trees.length(self, node: Size, color: Color) -> Length? {
   require node < @node_count
   claim never panics
+  claim cost.steps() <= 0
 
   if @is_connected(node) { @tree(color).lengths[node] } else { none }
 }
@@ -164,6 +171,7 @@ pub fn Trees.length(self, node: Size, color: Color) -> Length? {
 pub fn Trees.shortest_cost(self, node: Size) -> Int? {
   require node < @node_count
   claim never panics
+  claim cost.steps() <= 0
 
   if @is_connected(node) { @shortest_costs[node] } else { none }
 }
@@ -183,6 +191,7 @@ pub fn Trees.has(self, failure: Failure) -> Bool {
 pub fn Trees.survives(self, node: Size, color: Color, failure: Failure) -> Bool {
   require node < @node_count, @has(failure)
   claim never panics
+  claim cost.steps() <= 0
 
   @is_connected(node) and not @tree(color).meets(@edges, node, failure)
 }
@@ -191,6 +200,7 @@ pub fn Trees.survives(self, node: Size, color: Color, failure: Failure) -> Bool 
 pub fn Trees.survivors(self, node: Size, failure: Failure) -> Survivors {
   require node < @node_count, @has(failure)
   claim never panics
+  claim cost.steps() <= 0
 
   match (@survives(node, :red, failure), @survives(node, :blue, failure)) {
     (true, true) => :both
@@ -205,6 +215,7 @@ pub fn Trees.survivors(self, node: Size, failure: Failure) -> Survivors {
 pub fn Trees.detour(self, node: Size, failure: Failure) -> Detour? {
   require node < @node_count, @has(failure)
   claim never panics
+  claim cost.steps() <= 0
 
   color: Color = match @survivors(node, failure) {
     :both => if @blue.lengths[node].cost < @red.lengths[node].cost { :blue } else { :red }
