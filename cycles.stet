@@ -118,7 +118,6 @@ fn jump_pointers(tree: Tree) -> List<Size> {
     near = jumps[parent]
     far = jumps[near]
     proof reach_is_transitive(tree, parent, near, far)
-    proof depth_falls_along_paths(tree, parent, far)
     first_length = tree.lengths[parent].hops - tree.lengths[near].hops
     second_length = tree.lengths[near].hops - tree.lengths[far].hops
     jumps[node] = if first_length == second_length { far } else { parent }

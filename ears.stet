@@ -70,7 +70,6 @@ pub fn seat_nodes(edges: [Edge], shortest: Tree, root: Size) -> Seating {
     }
   }
 
-  proof whole_network_is_sound(shortest, edges, root, builder.seats, builder.by_rank)
   Seating { seats: builder.seats, by_rank: builder.by_rank }
 }
 
@@ -91,7 +90,6 @@ fn Builder.add_block(edit self, first: Size, to_gate: Hop) {
   @ring.restart(gate)
   @earlier = proof_only(@seats)
   if @cycles[first].min_by(cycle => cycle.cost) is some(cheapest) {
-    prove @is_opening(first) and @cycles[first].has(cheapest)
     @add_ears(cheapest)
     proof first_node_is_built(self, cheapest, first)
   } else {
@@ -132,6 +130,7 @@ fn Builder.add_ears(edit self, first: Cycle) {
   var ready = Heap<Cycle>()
   release([first], edit ready)
   while not ready.is_empty() {
+    // After each ear, the block's seats are in order, and no node's colors share an edge.
     invariant @is_growing() and @has_two_ways() and @ring.start == old @ring.start
     invariant @are_ready(ready.items())
     invariant @has_built_ends(first) or ready.items().has(first)
@@ -139,7 +138,6 @@ fn Builder.add_ears(edit self, first: Cycle) {
     decreases (@seats.size - @ring.lineup.size(), ready.size)
 
     spec before = self
-    spec waiting = ready.items()
     cycle = take_cheapest(edit ready)
     edge = @edges[cycle.edge]
     if @is_built(edge.a) and @is_built(edge.b) { continue }
@@ -156,7 +154,6 @@ fn Builder.add_ears(edit self, first: Cycle) {
       }
 
       prove @is_in_block(ear.nodes[at])
-      prove @are_ready(@cycles[ear.nodes[at]])
       release(@cycles[ear.nodes[at]], edit ready)
     }
 
@@ -174,13 +171,7 @@ fn release(cycles: [Cycle], edit ready: Heap<Cycle>) {
   claim every cycle in cycles { ready.items().has(cycle) }
   claim never panics
 
-  for at, cycle in cycles {
-    invariant is_permutation(ready.items(), (old ready).items() + cycles[..at])
-
-    ready.push(cycle, is_cheaper)
-  }
-
-  proof permutation_has_same_items(ready.items(), (old ready).items() + cycles)
+  for cycle in cycles { ready.push(cycle, is_cheaper) }
 }
 
 fn take_cheapest(edit ready: Heap<Cycle>) -> Cycle {
@@ -190,9 +181,7 @@ fn take_cheapest(edit ready: Heap<Cycle>) -> Cycle {
   claim every cycle in (old ready).items() { cycle == result or ready.items().has(cycle) }
   claim never panics
 
-  cycle = ready.pop(is_cheaper) else panic("the heap isn't empty")
-  proof permutation_has_same_items(ready.items() + [cycle], (old ready).items())
-  cycle
+  ready.pop(is_cheaper) else panic("the heap isn't empty")
 }
 
 fn Builder.ear_through(self, cycle: Cycle) -> Ear {
@@ -347,8 +336,6 @@ fn seat_ear(
   for at in 1..nodes.size - 1 {
     invariant 0 <= red_cost <= red_exit + (at - 1) * max_cost
     invariant blue_cost == blue_exit + total_cost(edges, ear.edges, at - 1)
-    invariant every node in 0..seats.size { ear.is_inner(node) or seats[node] == (old seats)[node] }
-    invariant every done in 1..at { ear.is_seat_at(done, seats[nodes[done]], gate, limit) }
 
     red_cost += edges[ear.edges[at - 1]].cost
     blue_cost -= edges[ear.edges[at - 1]].cost

@@ -87,9 +87,6 @@ pub fn Ring.nodes(self) -> List<Size> {
   var nodes = List<Size>(), at = @places[@start].after
   while at != @start {
     invariant @lineup.has(at) and @lineup.late_position(at) == nodes.size + 1
-    invariant every index, node in nodes {
-      @lineup.has(node) and @lineup.position(node) == index + 1
-    }
 
     decreases @lineup.size() - nodes.size
 
@@ -119,7 +116,6 @@ fn Ring.make_room_after(edit self, anchor: Size) {
   }
 
   spacing = @room(anchor, end) / count
-  prove spacing >= 2 and count * spacing <= room_between(@places, anchor, end)
   spec before = self
   var at = anchor
   for step in 1..count {

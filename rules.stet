@@ -199,6 +199,7 @@ pub proof fn some_failures_leave_no_color(trees: Trees, node: Size, failure: Fai
   claim trees.detour(node, failure) is none
 
   if trees.is_connected(node) {
+    // Both colors end at the root.
     soundness.color_follows_edges(trees.plan(), :red)
     soundness.color_follows_edges(trees.plan(), :blue)
     soundness.color_reaches_root(trees.plan(), :red, node)
@@ -215,5 +216,5 @@ pub proof fn the_root_needs_no_detour(trees: Trees, failure: Failure) {
   claim trees.detour(trees.root, failure)?.length == Length { hops: 0, cost: 0 }
 
   survival_is_exact(trees, trees.root, :red, failure)
-  survival_is_exact(trees, trees.root, :blue, failure)
+  survival_is_exact(trees, trees.root, :blue, failure)  // The same goes for blue.
 }

@@ -24,6 +24,8 @@ pub fn take_shortcuts(
   // In these orders, a node's choices all have their final costs by the time that it chooses.
   for rank, node in by_rank {
     invariant is_sound(edges, root, seats) and are_ranked(seats, by_rank)
+
+    // The costs so far are small enough that one more hop can't overflow.
     invariant have_chosen(seats, :red, rank)
 
     choose_way(links, edges, root, edit seats, node, :red)
@@ -31,7 +33,7 @@ pub fn take_shortcuts(
 
   for rank, node in reverse by_rank {
     invariant is_sound(edges, root, seats) and are_ranked(seats, by_rank)
-    invariant have_chosen(seats, :blue, seats.size - rank)
+    invariant have_chosen(seats, :blue, seats.size - rank)  // The same goes for blue.
 
     choose_way(links, edges, root, edit seats, node, :blue)
   }

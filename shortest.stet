@@ -143,14 +143,11 @@ fn Search.try_hop(edit self, from: Size, hop: Hop, edge_cost: u32) {
   claim @follows_from(old self), @costs[from] <= @radius + edge_cost
   claim never panics
 
-  prove @settled_count() > 0
   cost = @costs[hop.node] + edge_cost
   if cost >= @costs[from] { return }
   @costs[from] = cost
   @next[from] = hop
-  spec before = @offers.items()
   @offers.push(Offer { cost, node: from }, is_nearer)
-  proof permutation_has_same_items(@offers.items(), before + [Offer { cost, node: from }])
 }
 
 // Whether the tree takes every node that has a path to the root there, over real edges.

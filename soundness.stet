@@ -57,7 +57,6 @@ pub fn color_tree(edges: [Edge], root: ProofOnly<Size>, seats: [Seat?], color: C
 
   next = seats.map(seat => seat?.way(color).hop)
   spec heights = seats.map(seat => height(seats, seat, color))
-  prove descends(next, heights)
   Tree.new(edges, next, proof_only(heights))
 }
 

@@ -72,7 +72,6 @@ fn parents_first(next: [Hop?], heights: ProofOnly<List<Int>>) -> Order {
         climbed[0] == start and next[climbed[climbed.size - 1]]?.node == at
       }
 
-      invariant every node in climbed { heights[at] < heights[node] }
       decreases heights[at]
 
       climbed.push(at)
@@ -169,11 +168,8 @@ fn pack_spans(next: [Hop?], order: Order) -> List<Span> {
     }
 
     size = spans[node].size
-    prove every count in unpacked { count >= 0 }
     spec unpacked = unpacked.with_item_at(node, 0)
-    prove unpacked.sum() >= 0
     if next[node] is some(hop) {
-      prove unpacked[hop.node] <= unpacked.sum()
       spec unpacked = unpacked.with_item_at(hop.node, unpacked[hop.node] + size)
       spans[node].first = spans[hop.node].size
       spans[hop.node].size += size

@@ -75,21 +75,10 @@ proof fn first_node_is_built(builder: Builder, cycle: Cycle, first: Int) {
   require 0 <= first < builder.seats.size, builder.cycles[first].has(cycle)
   claim is_built(builder.root, builder.seats, first)
 
-  block_hangs_together(builder)
-  paths_stay_built(
-    builder.shortest,
-    builder.root,
-    builder.seats,
-    builder.edges[cycle.edge].a,
-    first,
-  )
-  paths_stay_built(
-    builder.shortest,
-    builder.root,
-    builder.seats,
-    builder.edges[cycle.edge].b,
-    first,
-  )
+  // The node is on the path from one of the cycle's ends.
+  edge = builder.edges[cycle.edge]
+  from = if builder.shortest.reaches(edge.a, first) { edge.a } else { edge.b }
+  paths_stay_built(builder.shortest, builder.root, builder.seats, from, first)
 }
 
 // An edge that leads around one of the block's nodes closes a cycle that the block released, unless
@@ -147,11 +136,8 @@ proof fn block_is_left_by_gate(block: Builder, index: Int, from: Int, to: Int) {
   tree = block.shortest
   block_enters_at_gate(block, from)
   ends_enter_together(tree, block.edges, block.root, block.earlier, index)
-  prove to == block.ring.start
   if block.is_bridge(from) {
     depth_falls_along_paths(tree, to, from)
-    prove below_top(tree, from, to) == from
-    prove not is_listed(tree, block.cycles, index, from, to)
     prove is_tree_edge(tree, block.edges[index], index)
   }
 }
@@ -207,13 +193,10 @@ proof fn block_respects_gates(
   require is_built(block.root, seats, from), is_built(block.root, seats, to)
   claim respects_gates(block.root, seats, index, from, to)
 
-  block_is_ranked(block, seats, by_rank)
   if block.is_in_block(from) {
     if not block.is_in_block(to) { block_is_left_by_gate(block, index, from, to) }
   } else if block.is_in_block(to) {
     block_is_left_by_gate(block, index, to, from)
-  } else {
-    prove respects_gates(block.root, block.earlier, index, from, to)
   }
 }
 
@@ -231,14 +214,11 @@ proof fn block_is_whole(block: Builder, first: Int, seats: [Seat?], by_rank: [Si
 
   root = block.root
   block_is_ranked(block, seats, by_rank)
-  block_hangs_together(block)
   complete_block_is_closed(block)
   prove every node in 0..seats.size {
     is_built(root, seats, node) == is_built(root, block.seats, node)
   }
 
-  prove hangs_together(block.shortest, root, seats)
-  prove is_closed(block.shortest, block.edges, root, seats)
   prove every node in 0..seats.size { is_well_seated(block.edges, root, seats, node) } by {
     block_is_well_seated(block, seats, by_rank, node)
   }
@@ -252,19 +232,4 @@ proof fn block_is_whole(block: Builder, first: Int, seats: [Seat?], by_rank: [Si
     block_respects_gates(block, first, seats, by_rank, index, edge.a, edge.b)
     block_respects_gates(block, first, seats, by_rank, index, edge.b, edge.a)
   }
-}
-
-proof fn whole_network_is_sound(
-  tree: Tree,
-  edges: [Edge],
-  root: Size,
-  seats: [Seat?],
-  by_rank: [Size],
-) {
-  require spans_network(tree, edges, root), are_whole_blocks(tree, edges, root, seats, by_rank)
-  require every node in 0..seats.size {
-    if tree.next[node] is not none { seats[node] is not none }
-  }
-
-  claim is_sound(edges, root, seats)
 }

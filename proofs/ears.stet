@@ -64,7 +64,6 @@ proof fn paths_enter_together(tree: Tree, root: Int, seats: [Seat?], from: Int, 
   claim first_built(tree, root, seats, from) == first_built(tree, root, seats, node)
   decreases tree.depth(from)
 
-  paths_stay_built(tree, root, seats, from, node)
   if from != node and tree.step(from) is some(hop) {
     paths_enter_together(tree, root, seats, hop.node, node)
   }
@@ -84,10 +83,14 @@ proof fn ends_enter_together(tree: Tree, edges: [Edge], root: Int, seats: [Seat?
   Edge { a, b, .. } = edges[index]
   one = first_built(tree, root, seats, a)
   other = first_built(tree, root, seats, b)
+
+  // Both paths lead to the root, so both of those nodes are built.
   route_reaches_root(tree, edges, root, a)
   route_reaches_root(tree, edges, root, b)
   first_built_is_first(tree, root, seats, a, root)
   first_built_is_first(tree, root, seats, b, root)
+
+  // The edge leads around neither node, so each is on the other's path.
   prove not straddles(tree, edges[index], one) and not straddles(tree, edges[index], other)
   first_built_is_first(tree, root, seats, a, other)
   first_built_is_first(tree, root, seats, b, one)
@@ -259,7 +262,6 @@ proof fn ends_meet_in_block(builder: Builder, edge: Edge, node: Int, shared: Int
   reached_nodes_are_in_line(tree, from, node, shared)
   reach_is_transitive(tree, edge.a, shared, node)
   reach_is_transitive(tree, edge.b, shared, node)
-  block_hangs_together(builder)
   if tree.step(node) is some(hop) {
     paths_stay_built(tree, builder.root, builder.seats, hop.node, shared)
   }

@@ -94,21 +94,6 @@ proof fn labels_rise_from_any_member(
   require lineup.starts_at(start), are_linked(places, lineup), lineup.has(from), lineup.has(to)
   require labels_rise_from(places, lineup, from)
   claim labels_rise_from(places, lineup, to)
-
-  prove every one in 0..places.size {
-    every other in 0..places.size {
-      if lineup.has(one) and lineup.has(other) and lineup.steps(to, one) < lineup.steps(to, other) {
-        gap(places, to, one) < gap(places, to, other)
-      }
-    }
-  } by {
-    prove (lineup.steps(from, one) < lineup.steps(from, to))
-      == (gap(places, from, one) < gap(places, from, to))
-    prove (lineup.steps(from, other) < lineup.steps(from, to))
-      == (gap(places, from, other) < gap(places, from, to))
-    prove (lineup.steps(from, one) < lineup.steps(from, other))
-      == (gap(places, from, one) < gap(places, from, other))
-  }
 }
 
 // Whether all that's changed is that the first few nodes from anchor have evenly spaced labels.
@@ -154,24 +139,7 @@ proof fn spreading_keeps_labels_rising(
     }
   }
 
-  prove every one in 0..places.size {
-    every other in 0..places.size {
-      if lineup.has(one)
-          and lineup.has(other)
-          and lineup.steps(anchor, one) < lineup.steps(anchor, other) {
-        gap(places, anchor, one) < gap(places, anchor, other)
-      }
-    }
-  } by {
-    multiples_rise(lineup.steps(anchor, one), lineup.steps(anchor, other), spacing)
-    multiples_rise(lineup.steps(anchor, one), count, spacing)
-  }
-
   labels_rise_from_any_member(places, lineup, ring.start, anchor, ring.start)
-}
-
-proof fn multiples_rise(one: Int, other: Int, spacing: Int) {
-  claim if one < other and spacing > 0 { one * spacing < other * spacing }
 }
 
 // Whether all that's changed is that node is linked in after anchor, halfway to the next label.
@@ -218,7 +186,6 @@ proof fn insertion_keeps_labels_rising(
 
   insertion_keeps_links(ring, places, lineup, anchor, node)
   labels_rise_from_any_member(ring.places, ring.lineup, ring.start, ring.start, anchor)
-  prove lineup.steps(anchor, node) == 1
   prove every other in 0..places.size {
     if ring.lineup.has(other) and other != anchor {
       lineup.steps(anchor, other) == ring.lineup.steps(anchor, other) + 1

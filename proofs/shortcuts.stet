@@ -60,12 +60,4 @@ proof fn choice_is_sound(
   prove every other in 0..seats.size { is_well_seated(edges, root, seats, other) } by {
     prove is_well_seated(edges, root, before, other)
   }
-
-  prove every index, edge in edges {
-    respects_gates(root, seats, index, edge.a, edge.b)
-      and respects_gates(root, seats, index, edge.b, edge.a)
-  } by {
-    prove respects_gates(root, before, index, edge.a, edge.b)
-      and respects_gates(root, before, index, edge.b, edge.a)
-  }
 }
