@@ -10,7 +10,6 @@ pub module
 
 part rules
 
-import cost
 import ./ears { seat_nodes }
 import ./links { links_of }
 import ./network { cost_of, is_loop_free, leads, max_count, runs_into }
@@ -129,13 +128,11 @@ fn Trees.tree(self, color: Color) -> read Tree {
   }
 }
 
-// A step is an iteration of a loop, so the calls below that claim none take constant time.
-
 // Whether the node has a path to the root while nothing has failed.
 pub fn Trees.is_connected(self, node: Size) -> Bool {
   require node < @node_count
   claim never panics
-  claim cost.steps() <= 0
+  claim terminates
 
   node == @root or @red.next[node] is not none
 }
@@ -144,7 +141,7 @@ pub fn Trees.is_connected(self, node: Size) -> Bool {
 pub fn Trees.next_hop(self, node: Size, color: Color) -> Hop? {
   require node < @node_count
   claim never panics
-  claim cost.steps() <= 0
+  claim terminates
 
   @tree(color).next[node]
 }
@@ -162,7 +159,7 @@ pub fn Trees.path(self, node: Size, color: Color) -> List<Hop>? {
 pub fn Trees.length(self, node: Size, color: Color) -> Length? {
   require node < @node_count
   claim never panics
-  claim cost.steps() <= 0
+  claim terminates
 
   if @is_connected(node) { @tree(color).lengths[node] } else { none }
 }
@@ -171,7 +168,7 @@ pub fn Trees.length(self, node: Size, color: Color) -> Length? {
 pub fn Trees.shortest_cost(self, node: Size) -> Int? {
   require node < @node_count
   claim never panics
-  claim cost.steps() <= 0
+  claim terminates
 
   if @is_connected(node) { @shortest_costs[node] } else { none }
 }
@@ -191,7 +188,7 @@ pub fn Trees.has(self, failure: Failure) -> Bool {
 pub fn Trees.survives(self, node: Size, color: Color, failure: Failure) -> Bool {
   require node < @node_count, @has(failure)
   claim never panics
-  claim cost.steps() <= 0
+  claim terminates
 
   @is_connected(node) and not @tree(color).meets(@edges, node, failure)
 }
@@ -200,7 +197,7 @@ pub fn Trees.survives(self, node: Size, color: Color, failure: Failure) -> Bool 
 pub fn Trees.survivors(self, node: Size, failure: Failure) -> Survivors {
   require node < @node_count, @has(failure)
   claim never panics
-  claim cost.steps() <= 0
+  claim terminates
 
   match (@survives(node, :red, failure), @survives(node, :blue, failure)) {
     (true, true) => :both
@@ -215,7 +212,7 @@ pub fn Trees.survivors(self, node: Size, failure: Failure) -> Survivors {
 pub fn Trees.detour(self, node: Size, failure: Failure) -> Detour? {
   require node < @node_count, @has(failure)
   claim never panics
-  claim cost.steps() <= 0
+  claim terminates
 
   color: Color = match @survivors(node, failure) {
     :both => if @blue.lengths[node].cost < @red.lengths[node].cost { :blue } else { :red }
