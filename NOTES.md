@@ -9,10 +9,11 @@
 2. A node's red and blue paths share only the nodes and edges that all its paths to the root must use.
 3. After any single failure, every node that's still connected has a working color.
 4. A color is said to survive a failure exactly when its path avoids that failure.
-5. A reported length is the true length of that path.
+5. A reported length is the true length of that path, and `shortest_cost` is that of the cheapest path.
+6. Every valid network gets its trees: `Trees.new` ends, and doesn't panic.
 
 ## Other rules
-- The same node count, root and edges, in the same order, always give the same trees, so routers that each compute them agree.
+- The same node count, root and edges, in the same order, always give the same trees, so routers that each compute them agree. That holds from one version of the package to the next too.
 - When both colors survive a failure and cost the same, the detour is red.
 - No color survives the failure of the root or of the node itself. The root survives any other failure, with a detour of length 0.
 - A node that was never connected has no surviving color, whatever fails.

@@ -45,21 +45,27 @@ A color is `:red` or `:blue`, and a failure is `:node(n)` or `:edge(e)`. Edges a
 ## How it works
 The network is built up from ears, which are paths whose two ends touch the part that's already built (ears.stet). Each ear's nodes go into one order, between its ends. Red hops go down that order and blue hops go up. Ears are cut from the tree of shortest paths, cheapest first, and each node then takes its cheapest hop in each direction. That keeps detours short in practice, but they aren't always the shortest possible.
 
-Building takes O(m log m) time for m edges, plus linear time in the nodes. For a million nodes, bench/main.stet measures about 2 seconds on a grid, and 9 on a random network of three million edges, in half a gigabyte. Every call after that takes constant time, apart from `path`.
+Building takes O(m log m) time for m edges, plus linear time in the nodes. For a million nodes, bench/main.stet measures about 2 seconds on a grid, and 7 on a random network of three million edges, in half a gigabyte. Every call after that takes constant time, apart from `path`.
 
 ## What's proved
-The search for ears isn't proved. Its answer is **checked on every call** of `Trees.new`, which panics rather than return trees that fail the check. It's proved that any trees that it does return keep these rules (rules.stet):
+These hold for every network, up to the limit of 2^30 nodes and edges. The claims are in redblue.stet and rules.stet.
+- `Trees.new` always ends, and never panics. It fails only for the reasons in the table, and reports the size first, then the root, and then the first bad edge.
+- Every other call in the table ends, and doesn't panic if its nodes and edges exist.
 - Every node that has a path to the root gets both colors, and following either reaches the root, over real edges and without a loop.
 - A node's red and blue paths share only nodes and edges that all its paths to the root must use.
-- After any single failure, every node that's still connected has a working color, and `detour` returns the cheaper one.
+- After any single failure, every node that's still connected has a working color. `detour` returns the cheaper one, or red if they cost the same.
 - A color is said to survive exactly when its path avoids the failure.
 - The hops and cost that are reported for a color or a detour are those of its path.
+- `shortest_cost` is the cost of a real path to the root, and no path costs less. A detour's `extra_cost` is its cost minus that, and is never negative.
 
-It's also proved that `Trees.new` fails only for the reasons in the table, and that no other call panics if its nodes and edges exist.
+The proofs take Stet's own libraries at their word, such as its heap and the graph package's lists of edges. They say nothing about time, or about running out of memory.
+
+`Trees.new` also checks its answer on every call (soundness.stet). That check is proved to pass, and stays for the sake of builds that skip the proofs.
 
 ## What's only tested
-- That `Trees.new` ends and passes its own check.
-- `shortest_cost`, and a detour's `extra_cost`.
+- That building takes O(m log m) time, and the other calls constant time. test/growth.sh counts the work on seven shapes of network, at two sizes each, and test/large.stet runs networks of a million nodes.
+- Which trees you get, of the many that would keep the rules. tests/agreement.tests pins them for grids, wheels and other networks with many ties, so that a change can't make routers disagree unnoticed.
 - That detours are short, on grids and a wheel.
+- The wording of a `Problem`.
 
-The tests compare every answer with a plain search after each possible failure, on all simple networks of up to five nodes and on larger random ones. A script runs networks of a million nodes.
+The tests also compare every answer with a plain search after each possible failure, on all simple networks of up to five nodes and on larger random ones.

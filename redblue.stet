@@ -180,6 +180,9 @@ pub fn Trees.has(self, failure: Failure) -> Bool {
     :edge(edge) => edge < @edges.size
   }
 
+  claim never panics
+  claim terminates
+
   failure.is_within(@node_count, @edges.size)
 }
 

@@ -1,5 +1,5 @@
-// Checks the seats that the ears gave, in linear time. Nothing is proved about how they were found,
-// but proofs/soundness.stet shows that any seats that pass this check keep the package's rules.
+// Checks the seats that the ears gave, in linear time. proofs/blocks.stet shows that they always
+// pass, and proofs/soundness.stet that any seats that pass keep the package's rules.
 part proofs/soundness
 
 import ./network { Color, Edge, Failure, Hop, crosses, leads, max_count, runs_into, takes, visits }
