@@ -9,6 +9,13 @@ test "a root or an edge outside the network is refused" {
   expect Trees.new((1 << 30) + 1, [], 0) fails :too_large
 }
 
+fn lone_nodes(count: Int) -> Trees { Trees.new(count, [], 0) }
+
+test "a node count that's negative or huge is refused" {
+  expect lone_nodes(each(-1, Int.min_value())) fails :bad_root(0)
+  expect lone_nodes(Int.max_value()) fails :too_large
+}
+
 test "of several problems, the size is reported first, then the root, then the first bad edge" {
   edges = edges_of([(0, 1), (0, -1), (-1, 0)])
   expect Trees.new((1 << 30) + 1, edges, -1) fails :too_large
@@ -53,6 +60,11 @@ test "a failure has to be of something in the network" {
   trees = kite()
   expect trees.has(:node(3)) and trees.has(:edge(3))
   expect not trees.has(:node(4)) and not trees.has(:edge(4))
+}
+
+test "a number far outside the network isn't one of its nodes or edges" {
+  number: Int = each(-1, Int.min_value(), Int.max_value())
+  expect not kite().has(:node(number)) and not kite().has(:edge(number))
 }
 
 test "a detour is measured against the cheapest path before the failure" {
