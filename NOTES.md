@@ -11,6 +11,7 @@
 4. A color is said to survive a failure exactly when its path avoids that failure.
 5. A reported length is the true length of that path, and `shortest_cost` is that of the cheapest path.
 6. Every valid network gets its trees: `Trees.new` ends, and doesn't panic.
+7. `Trees.new` and `has` take any number at all, and refuse a bad one without a panic.
 
 ## Other rules
 - The same node count, root and edges, in the same order, always give the same trees, so routers that each compute them agree. That holds from one version of the package to the next too.
@@ -18,4 +19,5 @@
 - No color survives the failure of the root or of the node itself. The root survives any other failure, with a detour of length 0.
 - A node that was never connected has no surviving color, whatever fails.
 - An edge may cost 0.
+- A node count of 0 or less is reported as a bad root, since no root is one of its nodes.
 - If the input has several problems, its size is reported first, then the root, and then the first bad edge.

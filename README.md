@@ -36,11 +36,12 @@ Once a packet takes a color, it has to stay on that color all the way to the roo
 | `length(node, color)` | That path's number of hops, and its cost. |
 | `shortest_cost(node)` | The cost of the cheapest path, which needn't follow either color. |
 | `is_connected(node)` | Whether the node has any path to the root. If not, the four calls above return none. |
+| `has(failure)` | Whether that node or edge exists. Its number can be any Int. |
 | `survives(node, color, failure)` | Whether that color still reaches the root. |
 | `survivors(node, failure)` | `:both`, `:only(color)` or `:neither`. |
 | `detour(node, failure)` | The cheaper color that survives, its length, and how much more it costs than `shortest_cost`. It's none if the node is cut off. |
 
-A color is `:red` or `:blue`, and a failure is `:node(n)` or `:edge(e)`. Edges are undirected and cost 1 unless you say otherwise. They may be parallel, or join a node to itself. Asking about a node or an edge that doesn't exist panics, so test a number from outside against `node_count`, or with `has(failure)`.
+A color is `:red` or `:blue`, and a failure is `:node(n)` or `:edge(e)`. Edges are undirected and cost 1 unless you say otherwise. They may be parallel, or join a node to itself. Asking about a node or an edge that doesn't exist panics, so test a number from outside first, with `has(:node(n))` or `has(:edge(e))`.
 
 ## How it works
 The network is built up from ears, which are paths whose two ends touch the part that's already built (ears.stet). Each ear's nodes go into one order, between its ends. Red hops go down that order and blue hops go up. Ears are cut from the tree of shortest paths, cheapest first, and each node then takes its cheapest hop in each direction. That keeps detours short in practice, but they aren't always the shortest possible.
@@ -48,9 +49,9 @@ The network is built up from ears, which are paths whose two ends touch the part
 Building takes O(m log m) time for m edges, plus linear time in the nodes. For a million nodes, bench/main.stet measures about 2 seconds on a grid, and 7 on a random network of three million edges, in half a gigabyte. Every call after that takes constant time, apart from `path`.
 
 ## What's proved
-These hold for every network, up to the limit of 2^30 nodes and edges. The claims are in redblue.stet and rules.stet.
+These hold for every network, up to the limit of 2^30 nodes and edges. The claims are in redblue.stet, rules.stet and proved.stet.
 - `Trees.new` always ends, and never panics. It fails only for the reasons in the table, and reports the size first, then the root, and then the first bad edge.
-- Every other call in the table ends, and doesn't panic if its nodes and edges exist.
+- Every other call in the table ends, and doesn't panic if its nodes and edges exist. `has` says exactly which do, and never panics.
 - Every node that has a path to the root gets both colors, and following either reaches the root, over real edges and without a loop.
 - A node's red and blue paths share only nodes and edges that all its paths to the root must use.
 - After any single failure, every node that's still connected has a working color. `detour` returns the cheaper one, or red if they cost the same.

@@ -14,8 +14,9 @@ pub data Edge { a: Int, b: Int, cost: u32 = 1 }
 // One step of a path: cross this edge, and arrive at this node.
 pub data Hop { node: Size, edge: Size }
 
-// A node or an edge, by its number. When a node fails, so do all its edges.
-pub type Failure = node(Size) | edge(Size)
+// A node or an edge, by its number. When a node fails, so do all its edges. It can hold any number,
+// so that one from outside can be tested with `Trees.has`.
+pub type Failure = node(Int) | edge(Int)
 
 pub type Cost = Int where it >= 0
 
@@ -35,8 +36,8 @@ internal fn Edge.joins(self, one: Int, other: Int) -> Bool {
 
 internal fn Failure.is_within(self, node_count: Size, edge_count: Size) -> Bool {
   match self {
-    :node(node) => node < node_count
-    :edge(edge) => edge < edge_count
+    :node(node) => 0 <= node < node_count
+    :edge(edge) => 0 <= edge < edge_count
   }
 }
 

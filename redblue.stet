@@ -67,7 +67,7 @@ pub type Trees {
     and adds_costs(@edges, @blue.next, @blue.lengths)
 
 // Edges may be parallel or join a node to itself, and nodes may be cut off from the root.
-pub fn Trees.new(node_count: Size, edges: [Edge], root: Int) -> Trees fails Problem {
+pub fn Trees.new(node_count: Int, edges: [Edge], root: Int) -> Trees fails Problem {
   claim succeeds
     == (node_count <= 1 << 30
       and edges.size <= 1 << 30
@@ -176,8 +176,8 @@ pub fn Trees.shortest_cost(self, node: Size) -> Int? {
 // Whether the failure is of one of this network's nodes or edges.
 pub fn Trees.has(self, failure: Failure) -> Bool {
   claim result == match failure {
-    :node(node) => node < @node_count
-    :edge(edge) => edge < @edges.size
+    :node(node) => 0 <= node < @node_count
+    :edge(edge) => 0 <= edge < @edges.size
   }
 
   claim never panics

@@ -9,11 +9,9 @@ test "a root or an edge outside the network is refused" {
   expect Trees.new((1 << 30) + 1, [], 0) fails :too_large
 }
 
-fn lone_nodes(count: Int) -> Trees { Trees.new(count, [], 0) }
-
 test "a node count that's negative or huge is refused" {
-  expect lone_nodes(each(-1, Int.min_value())) fails :bad_root(0)
-  expect lone_nodes(Int.max_value()) fails :too_large
+  expect Trees.new(each(-1, Int.min_value()), [], 0) fails :bad_root(0)
+  expect Trees.new(Int.max_value(), [], 0) fails :too_large
 }
 
 test "of several problems, the size is reported first, then the root, then the first bad edge" {
