@@ -28,6 +28,8 @@ fn main() {
 
 Once a packet takes a color, it has to stay on that color all the way to the root. demo/main.stet is a longer example.
 
+If each router computes the trees for itself, they all need exactly the same list of edges, in the same order and with the same end as `a`. Otherwise they can get different trees, and packets can loop between them. So put the lower node in `a`, and sort the list.
+
 | Call | What it returns |
 |-|-|
 | `Trees.new(node_count, edges, root)` | Both trees. It fails if the root or an edge's end isn't a node, or there are more than 2^30 nodes or edges. |
@@ -44,9 +46,9 @@ Once a packet takes a color, it has to stay on that color all the way to the roo
 A color is `:red` or `:blue`, and a failure is `:node(n)` or `:edge(e)`. Edges are undirected and cost 1 unless you say otherwise. They may be parallel, or join a node to itself. Asking about a node or an edge that doesn't exist panics, so test a number from outside first, with `has(:node(n))` or `has(:edge(e))`.
 
 ## How it works
-The network is built up from ears, which are paths whose two ends touch the part that's already built (ears.stet). Each ear's nodes go into one order, between its ends. Red hops go down that order and blue hops go up. Ears are cut from the tree of shortest paths, cheapest first, and each node then takes its cheapest hop in each direction. That keeps detours short in practice, but they aren't always the shortest possible.
+The network is built up from ears, which are paths whose two ends touch the part that's already built (ears.stet). Each ear's nodes go into one order, between its ends. Red hops go down that order and blue hops go up. Ears are cut from the tree of shortest paths, cheapest first, and each node then takes its cheapest hop in each direction. That keeps most detours short, but there's no bound, and one can be many times as long as the best way around the failure.
 
-Building takes O(m log m) time for m edges, plus linear time in the nodes. For a million nodes, bench/main.stet measures about 2 seconds on a grid, and 7 on a random network of three million edges, in half a gigabyte. Every call after that takes constant time, apart from `path`.
+Building takes O(m log m) time for m edges, plus linear time in the nodes. For a million nodes, bench/main.stet measures about 2 seconds on a grid, and 7 on a random network of three million edges, in half a gigabyte. Even a node with no edges takes about 100 bytes, so put a limit of your own on a node count from outside. Every call after building takes constant time, apart from `path`.
 
 ## What's proved
 These hold for every network, up to the limit of 2^30 nodes and edges. The claims are in redblue.stet, rules.stet and proved.stet.
@@ -59,7 +61,7 @@ These hold for every network, up to the limit of 2^30 nodes and edges. The claim
 - The hops and cost that are reported for a color or a detour are those of its path.
 - `shortest_cost` is the cost of a real path to the root, and no path costs less. A detour's `extra_cost` is its cost minus that, and is never negative.
 
-The proofs take Stet's own libraries at their word, such as its heap and the graph package's lists of edges. They say nothing about time, or about running out of memory.
+The proofs take Stet's own libraries at their word, such as its heap and the graph package's lists of edges. They're about one `Trees`, and not about routers that each build their own. They say nothing about time, or about running out of memory.
 
 `Trees.new` also checks its answer on every call (soundness.stet). That check is proved to pass, and stays for the sake of builds that skip the proofs.
 
