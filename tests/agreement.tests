@@ -67,3 +67,16 @@ test "irregular networks with few different costs always get the same trees" {
   expect tangle(3000, [1]).fingerprint() == 835_299_010
   expect tangle(3000, [0, 1, 2]).fingerprint() == 873_525_199
 }
+
+test "a list in sorted form always gets the same trees" {
+  expect grid(30).sorted().fingerprint() == 137_897_081
+  expect Network { ..grid(30), root: 15 * 30 + 15 }.sorted().fingerprint() == 950_611_070
+  expect wheel(100).sorted().fingerprint() == 470_556_002
+  expect Network { ..wheel(100), root: 50 }.sorted().fingerprint() == 824_106_499
+  expect complete(20).sorted().fingerprint() == 1_901_031
+  expect tangle(600, [1]).sorted().fingerprint() == 240_562_327
+  expect tangle(600, [0, 1, 2]).sorted().fingerprint() == 761_285_071
+  expect tangle(3000, [0]).sorted().fingerprint() == 299_899_820
+  expect tangle(3000, [1]).sorted().fingerprint() == 924_357_671
+  expect tangle(3000, [0, 1, 2]).sorted().fingerprint() == 163_511_141
+}

@@ -10,6 +10,24 @@ pub fn network_of(node_count: Size, pairs: [(Int, Int)]) -> Network {
 
 pub fn Network.trees(self) -> Trees { Trees.new(@node_count, @edges, @root) }
 
+// The edges' numbers, by lower node, then higher node, then cost, and then their order in the list.
+pub fn Network.numbers_in_sorted_order(self) -> List<Size> {
+  List<Size>.filled_by(@edges.size, number => number).sorted_by(number => {
+    edge = @edges[number]
+    (min(edge.a, edge.b), max(edge.a, edge.b), edge.cost, number)
+  })
+}
+
+// The same network, with its list in sorted form.
+pub fn Network.sorted(self) -> Network {
+  edges = @numbers_in_sorted_order().map(number => {
+    edge = @edges[number]
+    Edge { a: min(edge.a, edge.b), b: max(edge.a, edge.b), cost: edge.cost }
+  })
+
+  Network { ..self, edges }
+}
+
 fn Network.failures(self) -> List<Failure> {
   List<Failure>.filled_by(@node_count, node => :node(node))
     + List<Failure>.filled_by(@edges.size, edge => :edge(edge))
