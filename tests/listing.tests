@@ -1,0 +1,87 @@
+// Each router lists the links as it happened to learn them, and they all still have to agree.
+import random
+import redblue { Color, Detour, Edge, Hop, Length, Trees }
+import ./model { Network, network_of }
+import ./shapes { grid }
+
+// The next hop of each node that has one, as a node and an edge.
+fn hops(trees: Trees, color: Color) -> List<(Int, Int)> {
+  var found = List<(Int, Int)>()
+  for node in 0..trees.node_count {
+    if trees.next_hop(node, color) is some(hop) { found.push((hop.node, hop.edge)) }
+  }
+
+  found
+}
+
+test "it doesn't matter which end of an edge is written first" {
+  middle = each((2, 1), (1, 2))
+  trees = network_of(3, [(0, 1), middle, (2, 0)]).trees()
+  expect hops(trees, :red) == [(0, 0), (1, 1)]
+  expect hops(trees, :blue) == [(2, 1), (0, 2)]
+  expect trees.edges[1] == Edge { a: middle.0, b: middle.1 }
+}
+
+test "two edges out of order get the sorted list's trees, under their own numbers" {
+  trees = network_of(5, [(0, 1), (0, 2), (0, 4), (1, 3), (3, 4), (2, 3)]).trees()
+  expect hops(trees, :red) == [(3, 3), (0, 1), (2, 5), (3, 4)]
+  expect hops(trees, :blue) == [(0, 0), (3, 5), (1, 3), (0, 2)]
+}
+
+test "so does a list that runs backward" {
+  trees = network_of(4, [(2, 3), (1, 3), (1, 2), (0, 3), (0, 2), (0, 1)]).trees()
+  expect hops(trees, :red) == [(0, 5), (1, 2), (1, 1)]
+  expect hops(trees, :blue) == [(2, 2), (0, 4), (0, 3)]
+}
+
+test "parallel edges are sorted by cost, and a failure names the caller's edge" {
+  trees = Trees.new(2, [Edge { a: 1, b: 0, cost: 5 }, Edge { a: 0, b: 1, cost: 2 }], 0)
+  expect hops(trees, :red) == [(0, 0)] and hops(trees, :blue) == [(0, 1)]
+  expect trees.survivors(1, :edge(1)) == :only(:red)
+  expect trees.detour(1, :edge(1))
+    == Detour { color: :red, length: Length { hops: 1, cost: 5 }, extra_cost: 3 }
+}
+
+test "edges that are alike in ends and cost keep the caller's order" {
+  trees = network_of(2, [(0, 1), each((1, 0), (0, 1))]).trees()
+  expect hops(trees, :red) == [(0, 1)] and hops(trees, :blue) == [(0, 0)]
+}
+
+test "the first bad edge is the first in the caller's list" {
+  expect network_of(3, [(2, 9), (0, 1), (0, 7)]).trees() fails :bad_edge(0)
+}
+
+// The same network, in a random order and with its ends swapped at random.
+fn Network.relisted(self, edit rng: random.Rng) -> Network {
+  var edges = copy @edges
+  rng.shuffle(edit edges)
+  for edit edge in edges {
+    if rng.below(2) == 1 { edge = Edge { ..edge, a: edge.b, b: edge.a } }
+  }
+
+  Network { ..self, edges }
+}
+
+// Gives each node a router with a list of its own, and sends a packet from each in both colors.
+fn Network.expect_delivery(self, edit rng: random.Rng) {
+  var routers = List<Trees>()
+  for _ in 0..@node_count { routers.push(@relisted(edit rng).trees()) }
+  sorted = @sorted().trees()
+  for from in 0..@node_count {
+    for color in Color.all {
+      var at = from
+      for expected in sorted.path(from, color) else List<Hop>() {
+        expect routers[at].next_hop(at, color)?.node == expected.node
+        at = expected.node
+      }
+
+      expect routers[at].next_hop(at, color) is none
+      expect (at == @root) == sorted.is_connected(from)
+    }
+  }
+}
+
+test "a packet crosses a grid whose routers each have their own list" {
+  var rng = random.new(each(1, 2, 3, 4, 5))
+  grid(8).expect_delivery(edit rng)
+}
