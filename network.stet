@@ -81,3 +81,12 @@ pub spec fn cost_of(edges: [Edge], hops: [Hop]) -> Int {
   hop = hops.first() else return 0
   (edges.get(hop.edge)?.cost else 0) + cost_of(edges, hops[1..])
 }
+
+// Whether the lists have the same edges at the same costs, in any order and with either end first.
+pub spec fn have_same_edges(one: [Edge], other: [Edge]) -> Bool {
+  is_permutation(one.map(edge => ends_and_cost(edge)), other.map(edge => ends_and_cost(edge)))
+}
+
+pub spec fn ends_and_cost(edge: Edge) -> (Int, Int, u32) {
+  (min(edge.a, edge.b), max(edge.a, edge.b), edge.cost)
+}

@@ -12,7 +12,9 @@ part rules
 
 import ./ears { seat_nodes }
 import ./links { links_of }
-import ./network { cost_of, is_loop_free, leads, max_count, runs_into }
+import ./network {
+  cost_of, ends_and_cost, have_same_edges, is_loop_free, leads, max_count, runs_into,
+}
 import ./seats { Seat }
 import ./shortcuts { take_shortcuts }
 import ./shortest {

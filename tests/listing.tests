@@ -85,3 +85,42 @@ test "a packet crosses a grid whose routers each have their own list" {
   var rng = random.new(each(1, 2, 3, 4, 5))
   grid(8).expect_delivery(edit rng)
 }
+
+// With so few nodes and costs, ties, self-loops and edges that are alike are all common.
+type FewNodes = Int where 0 <= it < 8
+type FewCosts = u32 where it <= 2
+type FewEdges = List<(FewNodes, FewNodes, FewCosts)> where it.size <= 24
+
+fn small_network(ends: FewEdges, root: FewNodes) -> Network {
+  Network { node_count: 8, edges: ends.map(((a, b, cost)) => Edge { a, b, cost }), root }
+}
+
+test "a packet is delivered however each router lists the network" (
+  ends: FewEdges,
+  root: FewNodes,
+  seed: u32,
+) {
+  var rng = random.new(seed)
+  small_network(ends, root).expect_delivery(edit rng)
+}
+
+test "any list gets its sorted form's answers, under its own numbers" (
+  ends: FewEdges,
+  root: FewNodes,
+) {
+  network = small_network(ends, root)
+  trees = network.trees()
+  sorted = network.sorted().trees()
+  numbers = network.numbers_in_sorted_order()
+  expect trees.edges == network.edges
+  for node in 0..network.node_count {
+    for color in Color.all {
+      expect trees.next_hop(node, color)
+        == sorted.next_hop(node, color).map(hop => Hop { ..hop, edge: numbers[hop.edge] })
+    }
+
+    for place, number in numbers {
+      expect trees.detour(node, :edge(number)) == sorted.detour(node, :edge(place))
+    }
+  }
+}
