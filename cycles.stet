@@ -9,7 +9,7 @@ import ./tree { Tree, reach_is_transitive, depth_falls_along_paths }
 // cost is that of the edge and of both paths, all the way to the root.
 pub data Cycle { cost: Int, edge: Size }
 
-// Ties go to the earlier edge, so that the trees depend on nothing but the input.
+// Ties go to the edge that's earlier in the sorted form, which is the same for every router.
 pub fn is_cheaper(one: Cycle, other: Cycle) -> Bool {
   (one.cost, one.edge) < (other.cost, other.edge)
 }

@@ -12,6 +12,7 @@ part rules
 
 import ./ears { seat_nodes }
 import ./links { links_of }
+import ./listing { SortedForm, are_renumbered, is_sorted_form, renumber, sorted_form }
 import ./network {
   cost_of, ends_and_cost, have_same_edges, is_loop_free, leads, max_count, runs_into,
 }
@@ -60,7 +61,9 @@ pub type Trees {
   shortest_costs: List<network.Cost>,
   seats: ProofOnly<List<Seat?>>,
   shortest: ProofOnly<Tree>,
+  sorted: ProofOnly<SortedForm>,
 }
+  claim come_from_sorted_form(@node_count, @edges, @root, @sorted, @seats)
   claim @seats.size == @node_count <= max_count and @plan().is_checked()
   claim @shortest_costs.size == @shortest.next.size == @node_count
     and every node in 0..@node_count { @shortest_costs[node] == @shortest.lengths[node].cost }
@@ -68,7 +71,9 @@ pub type Trees {
   claim adds_costs(@edges, @red.next, @red.lengths)
     and adds_costs(@edges, @blue.next, @blue.lengths)
 
-// Edges may be parallel or join a node to itself, and nodes may be cut off from the root.
+// Edges may be parallel or join a node to itself, and nodes may be cut off from the root. The order
+// of the list doesn't change the trees, apart from that of edges that are alike in ends and cost,
+// and nor does which end is written first.
 pub fn Trees.new(node_count: Int, edges: [Edge], root: Int) -> Trees fails Problem {
   claim succeeds
     == (node_count <= 1 << 30
@@ -97,11 +102,13 @@ pub fn Trees.new(node_count: Int, edges: [Edge], root: Int) -> Trees fails Probl
   if not 0 <= root < node_count { fail :bad_root(root) }
   if edges.find_where(edge => not edge.is_within(node_count)) is some(edge) { fail :bad_edge(edge) }
 
-  links = links_of(node_count, edges)
-  shortest = shortest_tree(links, edges, root)
-  var seating = seat_nodes(edges, shortest, root)
-  take_shortcuts(links, edges, proof_only(root), edit seating.seats, seating.by_rank)
-  seats = take seating.seats
+  sorted = sorted_form(edges)
+  var layout = lay_out(node_count, sorted.edges, root)
+  spec sorted_seats = layout.seats
+  renumber(edit layout.seats, sorted.numbers)
+  Layout { seats, shortest } = take layout
+  proof listing.renumbered_seats_are_sound(edges, sorted, root, sorted_seats, seats)
+  proof listing.renumbered_tree_is_shortest(edges, sorted, root, shortest)
 
   // This is proved to pass. It still runs, for the sake of builds that skip the proofs.
   if seats.size != node_count or not is_sound(edges, root, seats) {
@@ -119,8 +126,28 @@ pub fn Trees.new(node_count: Int, edges: [Edge], root: Int) -> Trees fails Probl
     blue,
     shortest_costs,
     seats: proof_only(seats),
-    shortest: proof_only(shortest),
+    shortest: proof_only(shortest.renumbered(sorted.numbers)),
+    sorted: proof_only(sorted),
   }
+}
+
+data Layout { seats: List<Seat?>, shortest: Tree }
+
+// Makes every choice that shapes the trees. Routers agree because they all pass it the sorted form.
+fn lay_out(node_count: Size, edges: [Edge], root: Size) -> Layout {
+  proved require root < node_count <= max_count, edges.size <= max_count
+  proved require every edge in edges { edge.is_within(node_count) }
+  claim result.seats.size == result.shortest.next.size == node_count
+  claim is_sound(edges, root, result.seats)
+  claim spans_network(result.shortest, edges, root), is_shortest(result.shortest, edges)
+  claim never panics
+  claim terminates
+
+  links = links_of(node_count, edges)
+  shortest = shortest_tree(links, edges, root)
+  var seating = seat_nodes(edges, shortest, root)
+  take_shortcuts(links, edges, proof_only(root), edit seating.seats, seating.by_rank)
+  Layout { seats: take seating.seats, shortest }
 }
 
 fn Trees.tree(self, color: Color) -> read Tree {
@@ -231,4 +258,22 @@ pub fn Trees.detour(self, node: Size, failure: Failure) -> Detour? {
 
 spec fn Trees.plan(self) -> Plan {
   Plan { edges: @edges, root: @root, seats: @seats, red: @red, blue: @blue }
+}
+
+// Whether these are the seats that the list's sorted form gets, under the caller's edge numbers.
+spec fn come_from_sorted_form(
+  node_count: Size,
+  edges: [Edge],
+  root: Size,
+  sorted: SortedForm,
+  seats: [Seat?],
+) -> Bool {
+  opaque
+
+  is_sorted_form(sorted, edges)
+    and root < node_count <= max_count
+    and edges.size <= max_count
+    and (every edge in sorted.edges { edge.is_within(node_count) })
+    and lay_out(node_count, sorted.edges, root) returns _
+    and are_renumbered(lay_out(node_count, sorted.edges, root).seats, seats, sorted.numbers)
 }

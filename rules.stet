@@ -237,6 +237,8 @@ pub proof fn routers_agree(one: Trees, other: Trees, node: Size, color: Color) {
   } else {
     other.next_hop(node, color) is none
   }
+
+  listing.sorted_forms_agree(one.edges, one.sorted, other.edges, other.sorted)
 }
 
 // Whether a packet passes just this path's nodes and then stops, if each node asks its own router.

@@ -294,6 +294,15 @@ pub spec fn Tree.follows(self, edges: [Edge]) -> Bool {
   }
 }
 
+// The same tree, for a list in which edge e has the number `numbers[e]`.
+pub spec fn Tree.renumbered(self, numbers: [Size]) -> Tree {
+  claim result.lengths == @lengths, result.next.size == @next.size
+
+  next =
+    @next.map(step => step.map(hop => Hop { ..hop, edge: numbers.get(hop.edge) else hop.edge }))
+  Tree { ..self, next }
+}
+
 spec fn counts_hops(next: [Hop?], lengths: [Length]) -> Bool {
   lengths.size == next.size and every node in 0..next.size {
     if next[node] is some(hop) {

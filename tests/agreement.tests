@@ -1,6 +1,7 @@
 // Routers that each compute the trees have to agree, so these tests pin how ties are broken. The
-// answers are the ones that the first version gave. Other trees could keep every other rule, but a
-// packet could loop between a router that has them and one that has these.
+// answers are the ones that the first version gave for each list's sorted form, under the list's
+// own edge numbers. Other trees could keep every other rule, but a packet could loop between a
+// router that has them and one that has these.
 import random
 import redblue { Color, Edge }
 import ./model { Network }
@@ -43,9 +44,9 @@ fn Network.fingerprint(self) -> Int {
 test "regular networks always get the same trees" {
   expect grid(30).fingerprint() == 221_157_799
   expect Network { ..grid(30), root: 15 * 30 + 15 }.fingerprint() == 323_406_203
-  expect wheel(100).fingerprint() == 584_055_124
-  expect Network { ..wheel(100), root: 50 }.fingerprint() == 324_968_434
-  expect complete(20).fingerprint() == 22_035_250
+  expect wheel(100).fingerprint() == 586_055_130
+  expect Network { ..wheel(100), root: 50 }.fingerprint() == 324_968_436
+  expect complete(20).fingerprint() == 288_082_849
 }
 
 // A seed gives the same numbers in every release of Stet.
@@ -61,11 +62,11 @@ fn tangle(edge_count: Size, costs: [u32]) -> Network {
 }
 
 test "irregular networks with few different costs always get the same trees" {
-  expect tangle(600, [1]).fingerprint() == 134_214_241
-  expect tangle(600, [0, 1, 2]).fingerprint() == 782_604_644
-  expect tangle(3000, [0]).fingerprint() == 463_002_040
-  expect tangle(3000, [1]).fingerprint() == 835_299_010
-  expect tangle(3000, [0, 1, 2]).fingerprint() == 873_525_199
+  expect tangle(600, [1]).fingerprint() == 900_958_302
+  expect tangle(600, [0, 1, 2]).fingerprint() == 47_247_182
+  expect tangle(3000, [0]).fingerprint() == 472_590_440
+  expect tangle(3000, [1]).fingerprint() == 577_166_102
+  expect tangle(3000, [0, 1, 2]).fingerprint() == 8_095_934
 }
 
 test "a list in sorted form always gets the same trees" {

@@ -1,0 +1,105 @@
+// Why a network has just one sorted form, and why what's found for that holds of the caller's list.
+part of listing
+
+proof fn sorted_entries_give_sorted_form(
+  edges: [Edge],
+  unsorted: [Entry],
+  entries: [Entry],
+  sorted: SortedForm,
+) {
+  require unsorted.size == entries.size == sorted.edges.size == sorted.numbers.size == edges.size
+  require every number, entry in unsorted {
+    entry.number == number and key_of(entry) == ends_and_cost(edges[number])
+  }
+
+  require is_permutation(entries, unsorted), entries.sorted(comes_before)
+  require every at, entry in entries {
+    sorted.numbers[at] == entry.number
+      and (sorted.edges[at].a, sorted.edges[at].b, sorted.edges[at].cost) == key_of(entry)
+  }
+
+  claim is_sorted_form(sorted, edges)
+
+  permutation_has_same_items(entries, unsorted)
+  permutation_distinct(entries, unsorted, entry => entry.number)
+  prove every entry in entries {
+    entry.number < edges.size and unsorted[entry.number] == entry
+  }
+
+  prove every number in 0..edges.size {
+    entries.has(unsorted[number]) and sorted.numbers.has(number)
+  }
+
+  prove is_relisting(sorted, edges)
+  permutation_map(entries, unsorted, entry => key_of(entry))
+  prove entries.map(entry => key_of(entry)) == sorted.edges.map(edge => ends_and_cost(edge))
+  prove unsorted.map(entry => key_of(entry)) == edges.map(edge => ends_and_cost(edge))
+  prove have_same_edges(sorted.edges, edges)
+}
+
+spec fn key_of(entry: Entry) -> (Int, Int, u32) { (entry.low, entry.high, entry.cost) }
+
+pub proof fn sorted_forms_agree(
+  one: [Edge],
+  one_sorted: SortedForm,
+  other: [Edge],
+  other_sorted: SortedForm,
+) {
+  require is_sorted_form(one_sorted, one), is_sorted_form(other_sorted, other)
+  require have_same_edges(one, other)
+  claim one_sorted.edges == other_sorted.edges
+
+  keys = one_sorted.edges.map(edge => ends_and_cost(edge))
+  other_keys = other_sorted.edges.map(edge => ends_and_cost(edge))
+  prove is_permutation(keys, other_keys)
+  permutation_sorted(keys, other_keys, (a, b) => a < b)
+  prove every at in 0..keys.size {
+    keys[at] == other_keys[at] and one_sorted.edges[at] == other_sorted.edges[at]
+  }
+}
+
+pub proof fn renumbered_seats_are_sound(
+  edges: [Edge],
+  sorted: SortedForm,
+  root: Size,
+  before: [Seat?],
+  after: [Seat?],
+) {
+  require is_relisting(sorted, edges), are_renumbered(before, after, sorted.numbers)
+  require is_sound(sorted.edges, root, before)
+  claim is_sound(edges, root, after)
+
+  prove every node in 0..after.size { is_well_seated(edges, root, after, node) } by {
+    prove is_well_seated(sorted.edges, root, before, node)
+  }
+
+  prove every index, edge in edges {
+    edge.is_within(after.size)
+      and respects_gates(root, after, index, edge.a, edge.b)
+      and respects_gates(root, after, index, edge.b, edge.a)
+  } by {
+    prove sorted.numbers.has(index)
+    if sorted.numbers.find(index) is some(at) {
+      prove sorted.edges[at].is_within(before.size)
+      prove respects_gates(root, before, at, edge.a, edge.b)
+      prove respects_gates(root, before, at, edge.b, edge.a)
+    }
+  }
+}
+
+pub proof fn renumbered_tree_is_shortest(
+  edges: [Edge],
+  sorted: SortedForm,
+  root: Size,
+  tree: Tree,
+) {
+  require is_relisting(sorted, edges)
+  require spans_network(tree, sorted.edges, root), is_shortest(tree, sorted.edges)
+  claim spans_network(tree.renumbered(sorted.numbers), edges, root)
+  claim is_shortest(tree.renumbered(sorted.numbers), edges)
+
+  prove every index, edge in edges {
+    sorted.numbers.has(index)
+      and any other in sorted.edges { ends_and_cost(other) == ends_and_cost(edge) }
+  }
+}
