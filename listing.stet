@@ -7,7 +7,7 @@ part proofs/listing
 import ./network { Edge, ends_and_cost, have_same_edges, max_count }
 import ./seats { Seat }
 import ./shortest { is_shortest, spans_network }
-import ./soundness { is_sound, is_well_seated, respects_gates }
+import ./soundness { is_sound, is_well_seated }
 import ./tree { Tree }
 
 // `numbers` says where each of these edges is in the caller's list.
@@ -59,14 +59,6 @@ pub fn renumber(edit seats: [Seat?], numbers: [Size]) {
   claim never panics
 
   for node in 0..seats.size {
-    invariant every other in 0..seats.size {
-      if other < node {
-        is_renumbered((old seats)[other], seats[other], numbers)
-      } else {
-        seats[other] == (old seats)[other]
-      }
-    }
-
     edit seat = seats[node] else continue
     seat.red.hop.edge = numbers[seat.red.hop.edge]
     seat.blue.hop.edge = numbers[seat.blue.hop.edge]

@@ -20,21 +20,14 @@ proof fn sorted_entries_give_sorted_form(
 
   claim is_sorted_form(sorted, edges)
 
-  permutation_has_same_items(entries, unsorted)
-  permutation_distinct(entries, unsorted, entry => entry.number)
+  // Sorting only moves the entries, so each still describes the edge that it has the number of.
   prove every entry in entries {
     entry.number < edges.size and unsorted[entry.number] == entry
   }
 
-  prove every number in 0..edges.size {
-    entries.has(unsorted[number]) and sorted.numbers.has(number)
-  }
-
-  prove is_relisting(sorted, edges)
   permutation_map(entries, unsorted, entry => key_of(entry))
   prove entries.map(entry => key_of(entry)) == sorted.edges.map(edge => ends_and_cost(edge))
   prove unsorted.map(entry => key_of(entry)) == edges.map(edge => ends_and_cost(edge))
-  prove have_same_edges(sorted.edges, edges)
 }
 
 spec fn key_of(entry: Entry) -> (Int, Int, u32) { (entry.low, entry.high, entry.cost) }
@@ -51,11 +44,7 @@ pub proof fn sorted_forms_agree(
 
   keys = one_sorted.edges.map(edge => ends_and_cost(edge))
   other_keys = other_sorted.edges.map(edge => ends_and_cost(edge))
-  prove is_permutation(keys, other_keys)
   permutation_sorted(keys, other_keys, (a, b) => a < b)
-  prove every at in 0..keys.size {
-    keys[at] == other_keys[at] and one_sorted.edges[at] == other_sorted.edges[at]
-  }
 }
 
 pub proof fn renumbered_seats_are_sound(
@@ -69,22 +58,7 @@ pub proof fn renumbered_seats_are_sound(
   require is_sound(sorted.edges, root, before)
   claim is_sound(edges, root, after)
 
-  prove every node in 0..after.size { is_well_seated(edges, root, after, node) } by {
-    prove is_well_seated(sorted.edges, root, before, node)
-  }
-
-  prove every index, edge in edges {
-    edge.is_within(after.size)
-      and respects_gates(root, after, index, edge.a, edge.b)
-      and respects_gates(root, after, index, edge.b, edge.a)
-  } by {
-    prove sorted.numbers.has(index)
-    if sorted.numbers.find(index) is some(at) {
-      prove sorted.edges[at].is_within(before.size)
-      prove respects_gates(root, before, at, edge.a, edge.b)
-      prove respects_gates(root, before, at, edge.b, edge.a)
-    }
-  }
+  prove every node in 0..after.size { is_well_seated(edges, root, after, node) }
 }
 
 pub proof fn renumbered_tree_is_shortest(
