@@ -28,7 +28,9 @@ fn main() {
 
 Once a packet takes a color, it has to stay on that color all the way to the root. demo/main.stet is a longer example.
 
-If each router computes the trees for itself, they all need exactly the same list of edges, in the same order and with the same end as `a`. Otherwise they can get different trees, and packets can loop between them. So put the lower node in `a`, and sort the list.
+If each router computes the trees for itself, they have to share the node count, the nodes' numbers, the root, and which edges there are at what costs. Each may list the edges in any order, and with either end first. Every list gets the trees of its *sorted form*, which has the lower node first in each edge, and is ordered by lower node, then higher node, then cost. Earlier versions didn't sort, so a router that still runs one has to be given that form.
+
+An edge's number is always its place in your own list, which `trees.edges` gives back unchanged. So it needn't mean the same edge to another router. Edges that are alike in ends and cost can only be told apart by their order, which the sorted form keeps. Routers that list those differently still send packets through the same nodes, but can disagree on which of them a color takes, and so on which color survives when one fails.
 
 | Call | What it returns |
 |-|-|
@@ -46,9 +48,9 @@ If each router computes the trees for itself, they all need exactly the same lis
 A color is `:red` or `:blue`, and a failure is `:node(n)` or `:edge(e)`. Edges are undirected and cost 1 unless you say otherwise. They may be parallel, or join a node to itself. Asking about a node or an edge that doesn't exist panics, so test a number from outside first, with `has(:node(n))` or `has(:edge(e))`.
 
 ## How it works
-The network is built up from ears, which are paths whose two ends touch the part that's already built (ears.stet). Each ear's nodes go into one order, between its ends. Red hops go down that order and blue hops go up. Ears are cut from the tree of shortest paths, cheapest first, and each node then takes its cheapest hop in each direction. That keeps most detours short, but there's no bound, and one can be many times as long as the best way around the failure.
+The edges are first put in sorted form (listing.stet). The network is then built up from ears, which are paths whose two ends touch the part that's already built (ears.stet). Each ear's nodes go into one order, between its ends. Red hops go down that order and blue hops go up. Ears are cut from the tree of shortest paths, cheapest first, and each node then takes its cheapest hop in each direction. That keeps most detours short, but there's no bound, and one can be many times as long as the best way around the failure.
 
-Building takes O(m log m) time for m edges, plus linear time in the nodes. For a million nodes, bench/main.stet measures about 2 seconds on a grid, and 7 on a random network of three million edges, in half a gigabyte. Even a node with no edges takes about 100 bytes, so put a limit of your own on a node count from outside. Every call after building takes constant time, apart from `path`.
+Building takes O(m log m) time for m edges, plus linear time in the nodes. For a million nodes, bench/main.stet measures about a second on a grid, and 6 on a random network of three million edges, in 0.6 GB. Even a node with no edges takes about 100 bytes, so put a limit of your own on a node count from outside. Every call after building takes constant time, apart from `path`.
 
 ## What's proved
 These hold for every network, up to the limit of 2^30 nodes and edges. The claims are in redblue.stet, rules.stet and proved.stet.
@@ -60,14 +62,16 @@ These hold for every network, up to the limit of 2^30 nodes and edges. The claim
 - A color is said to survive exactly when its path avoids the failure.
 - The hops and cost that are reported for a color or a detour are those of its path.
 - `shortest_cost` is the cost of a real path to the root, and no path costs less. A detour's `extra_cost` is its cost minus that, and is never negative.
+- The edges that you read back are those that you gave, and the edge numbers in hops, paths and failures are places in that list.
+- However two routers list the same network, they give each node the same next node in each color, over edges that are alike in ends and cost. So a packet that follows one color from router to router reaches the root without a loop.
 
-The proofs take Stet's own libraries at their word, such as its heap and the graph package's lists of edges. They're about one `Trees`, and not about routers that each build their own. They say nothing about time, or about running out of memory.
+The proofs take Stet's own libraries at their word, such as its heap and the graph package's lists of edges. They're about routers that all run this version. They say nothing about time, or about running out of memory.
 
 `Trees.new` also checks its answer on every call (soundness.stet). That check is proved to pass, and stays for the sake of builds that skip the proofs.
 
 ## What's only tested
 - That building takes O(m log m) time, and the other calls constant time. test/growth.sh counts the work on seven shapes of network, at two sizes each, and test/large.stet runs networks of a million nodes.
-- Which trees you get, of the many that would keep the rules. tests/agreement.tests pins them for grids, wheels and other networks with many ties, so that a change can't make routers disagree unnoticed.
+- Which trees you get, of the many that would keep the rules. tests/agreement.tests pins them for grids, wheels and other networks with many ties, so that a change can't make two versions disagree unnoticed. tests/listing.tests checks that a list gets the same hops and detours as its sorted form, even where edges are alike.
 - That detours are short, on grids and a wheel.
 - The wording of a `Problem`.
 
