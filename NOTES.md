@@ -14,6 +14,9 @@ None.
 8. However each router lists the same network, a packet that follows one color from router to router reaches the root without a loop.
 9. Every list gets the trees of its sorted form, and a list in sorted form gets the same answers in every version of the package.
 10. Every edge number that goes in or comes out is the caller's own.
+11. After any single failure, a packet from any node that's still connected arrives, without touching the failure. That's so even if each router takes its primary hop, repair and colors from its own listing of the network.
+12. Primary hops lead to the root without a loop, at the cheapest cost.
+13. An impact is exactly what the trips from all the nodes add up to.
 
 ## Other rules
 - A detour is the whole way from a node to the root on a color that survives. Neither color has to be a shortest path, so `extra_cost` can be above 0 for a failure that's on none of the node's paths.
@@ -21,6 +24,10 @@ None.
 - When both colors survive a failure and cost the same, the detour is red.
 - No color survives the failure of the root or of the node itself. The root survives any other failure, with a detour of length 0.
 - A node that was never connected has no surviving color, whatever fails.
+- The root's primary path is empty, with a length of 0, as its red and blue paths are.
+- A packet that's dropped by the first hop of its repair has still switched, at the node where it's dropped.
+- A rerouted node counts as rerouted even if its extra cost is 0.
+- The failure of a node that was never connected, or of an edge that's nobody's primary hop, has an impact of 0, 0, 0.
 - An edge may cost 0.
 - A node count of 0 or less is reported as a bad root, since no root is one of its nodes.
 - If the input has several problems, its size is reported first, then the root, and then the first bad edge.
