@@ -16,6 +16,7 @@ import ./listing { SortedForm, are_renumbered, is_sorted_form, renumber, sorted_
 import ./network {
   cost_of, ends_and_cost, have_same_edges, is_loop_free, leads, max_count, runs_into,
 }
+import ./primary { primary_tree }
 import ./seats { Seat }
 import ./shortcuts { take_shortcuts }
 import ./shortest {
@@ -58,16 +59,14 @@ pub type Trees {
   pub readonly edges: List<Edge>,
   red: Tree,
   blue: Tree,
-  shortest_costs: List<network.Cost>,
+  primary: Tree,
   seats: ProofOnly<List<Seat?>>,
-  shortest: ProofOnly<Tree>,
   sorted: ProofOnly<SortedForm>,
 }
   claim come_from_sorted_form(@node_count, @edges, @root, @sorted, @seats)
   claim @seats.size == @node_count <= max_count and @plan().is_checked()
-  claim @shortest_costs.size == @shortest.next.size == @node_count
-    and every node in 0..@node_count { @shortest_costs[node] == @shortest.lengths[node].cost }
-  claim spans_network(@shortest, @edges, @root) and is_shortest(@shortest, @edges)
+  claim @primary.next.size == @node_count
+  claim spans_network(@primary, @edges, @root) and is_shortest(@primary, @edges)
   claim adds_costs(@edges, @red.next, @red.lengths)
     and adds_costs(@edges, @blue.next, @blue.lengths)
 
@@ -105,10 +104,12 @@ pub fn Trees.new(node_count: Int, edges: [Edge], root: Int) -> Trees fails Probl
   sorted = sorted_form(edges)
   var layout = lay_out(node_count, sorted.edges, root)
   spec sorted_seats = layout.seats
+  spec sorted_primary = layout.primary
   renumber(edit layout.seats, sorted.numbers)
-  Layout { seats, shortest } = take layout
+  layout.primary.renumber(sorted.numbers)
+  Layout { seats, primary } = take layout
   proof listing.renumbered_seats_are_sound(edges, sorted, root, sorted_seats, seats)
-  proof listing.renumbered_tree_is_shortest(edges, sorted, root, shortest)
+  proof listing.renumbered_tree_is_shortest(edges, sorted, root, sorted_primary, primary)
 
   // This is proved to pass. It still runs, for the sake of builds that skip the proofs.
   if seats.size != node_count or not is_sound(edges, root, seats) {
@@ -117,29 +118,27 @@ pub fn Trees.new(node_count: Int, edges: [Edge], root: Int) -> Trees fails Probl
 
   red = color_tree(edges, proof_only(root), seats, :red)
   blue = color_tree(edges, proof_only(root), seats, :blue)
-  shortest_costs = shortest.lengths.map(length => length.cost)
   Trees {
     node_count,
     root,
     edges,
     red,
     blue,
-    shortest_costs,
+    primary,
     seats: proof_only(seats),
-    shortest: proof_only(shortest.renumbered(sorted.numbers)),
     sorted: proof_only(sorted),
   }
 }
 
-data Layout { seats: List<Seat?>, shortest: Tree }
+data Layout { seats: List<Seat?>, primary: Tree }
 
 // Makes every choice that shapes the trees. Routers agree because they all pass it the sorted form.
 fn lay_out(node_count: Size, edges: [Edge], root: Size) -> Layout {
   proved require root < node_count <= max_count, edges.size <= max_count
   proved require every edge in edges { edge.is_within(node_count) }
-  claim result.seats.size == result.shortest.next.size == node_count
+  claim result.seats.size == result.primary.next.size == node_count
   claim is_sound(edges, root, result.seats)
-  claim spans_network(result.shortest, edges, root), is_shortest(result.shortest, edges)
+  claim spans_network(result.primary, edges, root), is_shortest(result.primary, edges)
   claim never panics
   claim terminates
 
@@ -147,7 +146,7 @@ fn lay_out(node_count: Size, edges: [Edge], root: Size) -> Layout {
   shortest = shortest_tree(links, edges, root)
   var seating = seat_nodes(edges, shortest, root)
   take_shortcuts(links, edges, proof_only(root), edit seating.seats, seating.by_rank)
-  Layout { seats: take seating.seats, shortest }
+  Layout { seats: take seating.seats, primary: primary_tree(links, edges, shortest, root) }
 }
 
 fn Trees.tree(self, color: Color) -> read Tree {
@@ -199,7 +198,36 @@ pub fn Trees.shortest_cost(self, node: Size) -> Int? {
   claim never panics
   claim terminates
 
-  if @is_connected(node) { @shortest_costs[node] } else { none }
+  if @is_connected(node) { @primary.lengths[node].cost } else { none }
+}
+
+// The first hop of the node's cheapest path. Of equally cheap paths, it's that of the one with the
+// fewest hops, then the lowest next node, and then the earliest edge. Returns none for the root,
+// and for a node that isn't connected.
+pub fn Trees.primary_hop(self, node: Size) -> Hop? {
+  require node < @node_count
+  claim never panics
+  claim terminates
+
+  @primary.next[node]
+}
+
+// All the primary hops from the node to the root. Returns none for a node that isn't connected.
+pub fn Trees.primary_path(self, node: Size) -> List<Hop>? {
+  require node < @node_count
+  claim never panics
+  claim terminates
+
+  if @is_connected(node) { @primary.path(node) } else { none }
+}
+
+// The length of that path, in constant time.
+pub fn Trees.primary_length(self, node: Size) -> Length? {
+  require node < @node_count
+  claim never panics
+  claim terminates
+
+  if @is_connected(node) { @primary.lengths[node] } else { none }
 }
 
 // Whether the failure is of one of this network's nodes or edges.
@@ -253,7 +281,7 @@ pub fn Trees.detour(self, node: Size, failure: Failure) -> Detour? {
   }
 
   length = @tree(color).lengths[node]
-  Detour { color, length, extra_cost: length.cost - @shortest_costs[node] }
+  Detour { color, length, extra_cost: length.cost - @primary.lengths[node].cost }
 }
 
 spec fn Trees.plan(self) -> Plan {

@@ -145,7 +145,7 @@ pub proof fn no_way_beats_the_shortest_cost(trees: Trees, node: Size, way: [Hop]
   claim trees.shortest_cost(node) is some(cost) and cost <= cost_of(trees.edges, way)
 
   no_node_is_left_out(trees, node, way)
-  no_way_is_cheaper(trees.shortest, trees.edges, trees.root, node, way)
+  no_way_is_cheaper(trees.primary, trees.edges, trees.root, node, way)
 }
 
 // Some way to the root costs just that much.
@@ -160,9 +160,9 @@ pub proof fn some_way_has_the_shortest_cost(trees: Trees, node: Size) {
 
   if trees.is_connected(node) {
     soundness.color_reaches_root(trees.plan(), :red, node)
-    no_way_is_cheaper(trees.shortest, trees.edges, trees.root, node, trees.red.route(node))
-    route_reaches_root(trees.shortest, trees.edges, trees.root, node)
-    tree.route_is_measured(trees.shortest, trees.edges, node)
+    no_way_is_cheaper(trees.primary, trees.edges, trees.root, node, trees.red.route(node))
+    route_reaches_root(trees.primary, trees.edges, trees.root, node)
+    tree.route_is_measured(trees.primary, trees.edges, node)
   }
 }
 

@@ -258,6 +258,17 @@ pub fn Tree.path(self, from: Size) -> List<Hop> {
   hops
 }
 
+// Gives each hop that has edge e the edge `numbers[e]`.
+pub fn Tree.renumber(edit self, numbers: [Size]) {
+  proved require are_edges_within(@next, numbers.size)
+  claim @is_renumbered(old self, numbers)
+  claim never panics
+
+  for node in 0..@next.size {
+    if edit @next[node] is some(hop) { hop.edge = numbers[hop.edge] }
+  }
+}
+
 // The claims above are written in terms of these definitions, which are never compiled.
 
 pub spec fn Tree.step(self, from: Int) -> Hop? {
@@ -294,13 +305,15 @@ pub spec fn Tree.follows(self, edges: [Edge]) -> Bool {
   }
 }
 
-// The same tree, for a list in which edge e has the number `numbers[e]`.
-pub spec fn Tree.renumbered(self, numbers: [Size]) -> Tree {
-  claim result.lengths == @lengths, result.next.size == @next.size
-
-  next =
-    @next.map(step => step.map(hop => Hop { ..hop, edge: numbers.get(hop.edge) else hop.edge }))
-  Tree { ..self, next }
+// Whether it's the same tree as before, for a list in which edge e has the number `numbers[e]`.
+pub spec fn Tree.is_renumbered(self, before: Tree, numbers: [Size]) -> Bool {
+  @lengths == before.lengths and @next.size == before.next.size and every node in 0..@next.size {
+    if before.next[node] is some(was) {
+      @next[node] is some(hop) and hop.node == was.node and numbers.get(was.edge) == hop.edge
+    } else {
+      @next[node] is none
+    }
+  }
 }
 
 spec fn counts_hops(next: [Hop?], lengths: [Length]) -> Bool {

@@ -65,12 +65,12 @@ pub proof fn renumbered_tree_is_shortest(
   edges: [Edge],
   sorted: SortedForm,
   root: Size,
-  tree: Tree,
+  before: Tree,
+  after: Tree,
 ) {
-  require is_relisting(sorted, edges)
-  require spans_network(tree, sorted.edges, root), is_shortest(tree, sorted.edges)
-  claim spans_network(tree.renumbered(sorted.numbers), edges, root)
-  claim is_shortest(tree.renumbered(sorted.numbers), edges)
+  require is_relisting(sorted, edges), after.is_renumbered(before, sorted.numbers)
+  require spans_network(before, sorted.edges, root), is_shortest(before, sorted.edges)
+  claim spans_network(after, edges, root), is_shortest(after, edges)
 
   prove every index, edge in edges {
     sorted.numbers.has(index)

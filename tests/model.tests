@@ -53,6 +53,32 @@ fn Network.distances(self, failure: Failure?) -> List<Int?> {
   distances
 }
 
+// Each node's primary path, if it has one. A node takes any better path that a neighbor offers,
+// until there are none.
+fn Network.primary_paths(self) -> List<List<Hop>?> {
+  var paths = List<List<Hop>?>.filled(@node_count, none), has_changed = true
+  paths[@root] = List<Hop>()
+  while has_changed {
+    has_changed = false
+    for index, edge in @edges {
+      for (from, to) in [(edge.a, edge.b), (edge.b, edge.a)] {
+        rest = paths[to] else continue
+        path = [Hop { node: to, edge: index }] + rest
+        if paths[from] is some(known) and @rank_of(known) <= @rank_of(path) { continue }
+        paths[from] = path
+        has_changed = true
+      }
+    }
+  }
+
+  paths
+}
+
+// The lowest is the best: by cost, then by hops, and then by each hop's node and edge.
+fn Network.rank_of(self, path: [Hop]) -> (Int, Int, List<(Int, Int)>) {
+  (@length_of(path).cost, path.size, path.map(hop => (Int(hop.node), Int(hop.edge))))
+}
+
 fn uses_part(from: Size, path: [Hop], part: Failure) -> Bool {
   part == :node(from) or path.any(hop => part == :node(hop.node) or part == :edge(hop.edge))
 }
@@ -80,6 +106,7 @@ pub fn Network.expect_rules(self) {
   distances = @distances(none)
   paths = List.filled_by(@node_count, node => Color.all.map(color => @follow(trees, node, color)))
   for node, distance in distances { @expect_paths(trees, node, paths[node], distance) }
+  for node, path in @primary_paths() { @expect_primary_path(trees, node, path) }
   for failure in @failures() {
     for node, distance_left in @distances(failure) {
       working = Color.all.filter(color => {
@@ -114,6 +141,12 @@ fn Network.expect_paths(self, trees: Trees, node: Size, paths: [List<Hop>], dist
       expect trees.path(node, color) == path and trees.length(node, color) == @length_of(path)
     }
   }
+}
+
+fn Network.expect_primary_path(self, trees: Trees, node: Size, path: List<Hop>?) {
+  expect trees.primary_hop(node) == path?.first()
+  expect trees.primary_path(node) == path
+  expect trees.primary_length(node) == path.map(hops => @length_of(hops))
 }
 
 fn expect_survivors(trees: Trees, node: Size, failure: Failure, working: [Color]) {

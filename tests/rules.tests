@@ -29,6 +29,14 @@ test "the rules hold with any edges, costs and root" (ends: FewEdges, root: FewN
   Network { node_count: 8, edges, root }.expect_rules()
 }
 
+type FewCosts = u32 where it <= 2
+type CheapEdges = List<(FewNodes, FewNodes, FewCosts)> where it.size <= 24
+
+test "the rules hold where many paths cost the same" (ends: CheapEdges, root: FewNodes) {
+  edges = ends.map(((a, b, cost)) => Edge { a, b, cost })
+  Network { node_count: 8, edges, root }.expect_rules()
+}
+
 // Few edges, between nodes with nearby numbers, make for many blocks and long ears.
 test "the rules hold in larger, sparse networks" (seed: u32) {
   var rng = random.new(seed), edges = List<Edge>()
