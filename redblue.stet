@@ -17,6 +17,7 @@ import ./network {
   cost_of, ends_and_cost, have_same_edges, is_loop_free, leads, max_count, runs_into,
 }
 import ./primary { primary_tree }
+import ./repairs { Routes }
 import ./seats { Seat }
 import ./shortcuts { take_shortcuts }
 import ./shortest {
@@ -33,12 +34,12 @@ pub type Failure = network.Failure
 pub type Hop = network.Hop
 pub type Length = network.Length
 
+pub type Detour = repairs.Detour
+pub type Guarded = repairs.Guarded
+pub type Repair = repairs.Repair
+
 // Which of a node's colors still take it to the root.
 pub type Survivors = both | only(Color) | neither
-
-// A node's whole way to the root on one color. `extra_cost` is how much more that costs than the
-// node's cheapest path did before anything failed.
-pub data Detour { color: Color, length: Length, extra_cost: Int }
 
 // `bad_edge` has the number of the first edge with an end that isn't a node.
 pub type Problem = bad_root(Int) | bad_edge(Int) | too_large
@@ -154,6 +155,10 @@ fn Trees.tree(self, color: Color) -> read Tree {
     :red => @red
     :blue => @blue
   }
+}
+
+fn Trees.routes(self) -> Routes {
+  Routes { edges: @edges, primary: @primary, red: @red, blue: @blue }
 }
 
 // Whether the node has a path to the root while nothing has failed.
@@ -274,14 +279,18 @@ pub fn Trees.detour(self, node: Size, failure: Failure) -> Detour? {
   claim never panics
   claim terminates
 
-  color: Color = match @survivors(node, failure) {
-    :both => if @blue.lengths[node].cost < @red.lengths[node].cost { :blue } else { :red }
-    :only(survivor) => survivor
-    :neither => return none
-  }
+  if @is_connected(node) { @routes().detour(node, failure) } else { none }
+}
 
-  length = @tree(color).lengths[node]
-  Detour { color, length, extra_cost: length.cost - @primary.lengths[node].cost }
+// The color that the node switches to when its primary hop stops working: one that avoids that
+// hop's next node, or else its edge. If both would do, it's the cheaper, or red if they cost the
+// same. Returns none if neither would, for the root, and for a node that isn't connected.
+pub fn Trees.repair(self, node: Size) -> Repair? {
+  require node < @node_count
+  claim never panics
+  claim terminates
+
+  @routes().repair(node)
 }
 
 spec fn Trees.plan(self) -> Plan {

@@ -1,6 +1,6 @@
 // The rules of NOTES.md, checked the slow and obvious way: break each thing, and search what's
 // left.
-import redblue { Color, Detour, Edge, Failure, Hop, Length, Trees }
+import redblue { Color, Detour, Edge, Failure, Guarded, Hop, Length, Repair, Trees }
 
 pub data Network { node_count: Size, edges: List<Edge>, root: Size = 0 }
 
@@ -101,12 +101,30 @@ fn Network.length_of(self, path: [Hop]) -> Length {
   Length { hops: path.size, cost: path.sum(hop => Int(@edges[hop.edge].cost)) }
 }
 
+fn Network.repair_of(self, node: Size, primary: List<Hop>?, paths: [List<Hop>]) -> Repair? {
+  cheapest = try primary
+  hop = try cheapest.first()
+  for (guards, part) in [(Guarded.node, Failure.node(hop.node)), (:edge, :edge(hop.edge))] {
+    avoiding = Color.all.filter(color => not uses_part(node, paths[Int(color)], part))
+    color =
+      avoiding.min_by(color => (@length_of(paths[Int(color)]).cost, color != :red)) else continue
+    length = @length_of(paths[Int(color)])
+    return Repair { color, guards, length, extra_cost: length.cost - @length_of(cheapest).cost }
+  }
+
+  none
+}
+
 pub fn Network.expect_rules(self) {
   trees = @trees()
   distances = @distances(none)
   paths = List.filled_by(@node_count, node => Color.all.map(color => @follow(trees, node, color)))
   for node, distance in distances { @expect_paths(trees, node, paths[node], distance) }
-  for node, path in @primary_paths() { @expect_primary_path(trees, node, path) }
+  for node, path in @primary_paths() {
+    @expect_primary_path(trees, node, path)
+    expect trees.repair(node) == @repair_of(node, path, paths[node])
+  }
+
   for failure in @failures() {
     for node, distance_left in @distances(failure) {
       working = Color.all.filter(color => {

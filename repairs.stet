@@ -1,0 +1,42 @@
+// Which color a node turns to when something fails.
+import ./network { Color, Edge, Failure, Length }
+import ./tree { Tree }
+
+// A node's whole way to the root on one color. `extra_cost` is how much more that costs than the
+// node's cheapest path did before anything failed.
+pub data Detour { color: Color, length: Length, extra_cost: Int }
+
+// What a repair's path avoids: the primary hop's next node, and so its edge too, or the edge alone.
+pub type Guarded = node | edge
+
+// The color that a node switches to when its primary hop stops working. Its length and extra cost
+// are those of the whole way to the root, as for a detour.
+pub data Repair { color: Color, guards: Guarded, length: Length, extra_cost: Int }
+
+// A network's three trees.
+pub data Routes { edges: [Edge], primary: read Tree, red: read Tree, blue: read Tree }
+
+// The cheaper of a connected node's colors that avoid the failure, or red if they cost the same.
+pub fn Routes.detour(self, node: Size, failure: Failure) -> Detour? {
+  red = @red.lengths[node]
+  blue = @blue.lengths[node]
+  color: Color = match (@red.meets(@edges, node, failure), @blue.meets(@edges, node, failure)) {
+    (false, false) => if blue.cost < red.cost { :blue } else { :red }
+    (false, true) => :red
+    (true, false) => :blue
+    (true, true) => return none
+  }
+
+  length = if color == :red { red } else { blue }
+  Detour { color, length, extra_cost: length.cost - @primary.lengths[node].cost }
+}
+
+pub fn Routes.repair(self, node: Size) -> Repair? {
+  hop = try @primary.next[node]
+  if @detour(node, :node(hop.node)) is some(detour) { return repair_by(detour, :node) }
+  repair_by(try @detour(node, :edge(hop.edge)), :edge)
+}
+
+fn repair_by(detour: Detour, guards: Guarded) -> Repair {
+  Repair { color: detour.color, guards, length: detour.length, extra_cost: detour.extra_cost }
+}

@@ -1,0 +1,42 @@
+import redblue { Length, Repair }
+import ./cases { free_edges, parallel, ring, square, stalk, tempting }
+
+test "a repair guards the next node if it can, and the root can't be avoided" {
+  trees = ring()
+  expect trees.repair(1)
+    == Repair { color: :blue, guards: :edge, length: Length { hops: 4, cost: 4 }, extra_cost: 3 }
+  expect trees.repair(2)
+    == Repair { color: :blue, guards: :node, length: Length { hops: 3, cost: 3 }, extra_cost: 1 }
+}
+
+test "a repair toward a cut node guards the edge alone" {
+  expect stalk().repair(2) is some(Repair { color: :blue, guards: :edge, .. })
+}
+
+test "there's no repair at the root, across a bridge, or for a node that's cut off" {
+  expect stalk().repair(each(0, 1, 4)) is none
+}
+
+test "guarding the node comes before cost" {
+  trees = tempting()
+  expect trees.repair(1)
+    == Repair { color: :red, guards: :node, length: Length { hops: 2, cost: 10 }, extra_cost: 3 }
+  expect trees.detour(1, :edge(3))?.color == :blue
+  expect trees.length(1, :blue)?.cost == 7 and not trees.survives(1, :blue, :node(4))
+}
+
+test "a repair can cost nothing extra" {
+  expect square().repair(3) is some(Repair { color: :blue, guards: :node, extra_cost: 0, .. })
+}
+
+test "a parallel edge repairs its twin" {
+  expect parallel().repair(1)
+    == Repair { color: :red, guards: :edge, length: Length { hops: 1, cost: 2 }, extra_cost: 0 }
+}
+
+test "if both colors would do, the repair is the cheaper" {
+  trees = free_edges()
+  expect trees.survivors(3, :node(1)) == :both
+  expect trees.length(3, :red)?.cost == 5 and trees.length(3, :blue)?.cost == 3
+  expect trees.repair(3) is some(Repair { color: :blue, guards: :node, extra_cost: 2, .. })
+}
