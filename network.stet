@@ -41,6 +41,10 @@ internal fn Failure.is_within(self, node_count: Size, edge_count: Size) -> Bool 
   }
 }
 
+internal fn Failure.blocks(self, hop: Hop) -> Bool {
+  self == :node(hop.node) or self == :edge(hop.edge)
+}
+
 // The claims of this package are written in terms of these definitions, which are never compiled.
 
 // Whether these hops lead from one node to the other, over edges that exist.

@@ -25,6 +25,7 @@ import ./shortest {
 }
 import ./soundness { Plan, color_tree, is_sound }
 import ./tree { Tree, adds_costs }
+import ./trips { send_packet }
 
 pub type Cost = network.Cost
 
@@ -37,6 +38,10 @@ pub type Length = network.Length
 pub type Detour = repairs.Detour
 pub type Guarded = repairs.Guarded
 pub type Repair = repairs.Repair
+
+pub type Outcome = trips.Outcome
+pub type Switch = trips.Switch
+pub type Trip = trips.Trip
 
 // Which of a node's colors still take it to the root.
 pub type Survivors = both | only(Color) | neither
@@ -158,7 +163,7 @@ fn Trees.tree(self, color: Color) -> read Tree {
 }
 
 fn Trees.routes(self) -> Routes {
-  Routes { edges: @edges, primary: @primary, red: @red, blue: @blue }
+  Routes { edges: @edges, root: @root, primary: @primary, red: @red, blue: @blue }
 }
 
 // Whether the node has a path to the root while nothing has failed.
@@ -291,6 +296,17 @@ pub fn Trees.repair(self, node: Size) -> Repair? {
   claim terminates
 
   @routes().repair(node)
+}
+
+// What happens to a packet from this node. It follows primary hops, and at one that's blocked it
+// switches to that node's repair for good. It's dropped if there's no repair, or if its color is
+// blocked too.
+pub fn Trees.trip(self, start: Size, failure: Failure) -> Trip {
+  require start < @node_count, @has(failure)
+  claim never panics
+  claim terminates
+
+  send_packet(@routes(), start, failure)
 }
 
 spec fn Trees.plan(self) -> Plan {

@@ -14,7 +14,11 @@ pub type Guarded = node | edge
 pub data Repair { color: Color, guards: Guarded, length: Length, extra_cost: Int }
 
 // A network's three trees.
-pub data Routes { edges: [Edge], primary: read Tree, red: read Tree, blue: read Tree }
+pub data Routes { edges: [Edge], root: Size, primary: read Tree, red: read Tree, blue: read Tree }
+
+pub fn Routes.tree(self, color: Color) -> read Tree {
+  if color == :red { @red } else { @blue }
+}
 
 // The cheaper of a connected node's colors that avoid the failure, or red if they cost the same.
 pub fn Routes.detour(self, node: Size, failure: Failure) -> Detour? {

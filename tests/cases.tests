@@ -14,6 +14,11 @@ pub fn ring() -> Trees {
 // A triangle hangs from the root by a bridge, and node 4 is cut off.
 pub fn stalk() -> Trees { trees_of(5, [(0, 1, 1), (1, 2, 1), (2, 3, 1), (3, 1, 1)]) }
 
+// Nodes 2, 3 and 4 all go through node 1, and node 4 has no other way.
+pub fn hub() -> Trees {
+  trees_of(6, [(0, 1, 1), (1, 2, 1), (1, 3, 1), (1, 4, 1), (2, 5, 1), (0, 5, 2), (3, 5, 4)])
+}
+
 // Node 1 has two cheapest paths, and its cheaper color shares a node with them.
 pub fn tempting() -> Trees {
   trees_of(6, [

@@ -1,6 +1,8 @@
 // The rules of NOTES.md, checked the slow and obvious way: break each thing, and search what's
 // left.
-import redblue { Color, Detour, Edge, Failure, Guarded, Hop, Length, Repair, Trees }
+import redblue {
+  Color, Detour, Edge, Failure, Guarded, Hop, Length, Outcome, Repair, Switch, Trees, Trip,
+}
 
 pub data Network { node_count: Size, edges: List<Edge>, root: Size = 0 }
 
@@ -28,13 +30,13 @@ pub fn Network.sorted(self) -> Network {
   Network { ..self, edges }
 }
 
-fn Network.failures(self) -> List<Failure> {
+pub fn Network.failures(self) -> List<Failure> {
   List<Failure>.filled_by(@node_count, node => :node(node))
     + List<Failure>.filled_by(@edges.size, edge => :edge(edge))
 }
 
 // The cost of each node's cheapest path to the root, if it has one.
-fn Network.distances(self, failure: Failure?) -> List<Int?> {
+pub fn Network.distances(self, failure: Failure?) -> List<Int?> {
   var distances = List<Int?>.filled(@node_count, none), has_changed = true
   if failure != :node(@root) { distances[@root] = 0 }
   while has_changed {
@@ -115,6 +117,39 @@ fn Network.repair_of(self, node: Size, primary: List<Hop>?, paths: [List<Hop>]) 
   none
 }
 
+// Moves a packet one hop at a time, as the routers would.
+fn Network.trip_of(self, trees: Trees, start: Size, failure: Failure) -> Trip {
+  var hops = List<Hop>(), at = start, switch: Switch? = none
+  while failure != :node(at) {
+    next = if switch is some(taken) {
+      trees.next_hop(at, taken.color)
+    } else {
+      trees.primary_hop(at)
+    }
+
+    hop = next else break
+    if failure != :node(hop.node) and failure != :edge(hop.edge) {
+      hops.push(hop)
+      at = hop.node
+    } else if switch is none and trees.repair(at) is some(repair) {
+      switch = Switch { node: at, color: repair.color }
+    } else {
+      break
+    }
+  }
+
+  length = @length_of(hops)
+  outcome: Outcome = if at == @root
+      and failure != :node(at)
+      and trees.shortest_cost(start) is some(cheapest) {
+    :arrived(length.cost - cheapest)
+  } else {
+    :dropped(at)
+  }
+
+  Trip { hops, length, switch, outcome }
+}
+
 pub fn Network.expect_rules(self) {
   trees = @trees()
   distances = @distances(none)
@@ -141,6 +176,11 @@ pub fn Network.expect_rules(self) {
       })
 
       expect trees.detour(node, failure) == detours.min_by(detour => detour.length.cost)
+
+      // A packet is lost only if it has no way left.
+      trip = trees.trip(node, failure)
+      expect trip == @trip_of(trees, node, failure)
+      expect (trip.outcome is :arrived(_)) == (distance_left is not none)
     }
   }
 }
