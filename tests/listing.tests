@@ -1,6 +1,6 @@
 // Each router lists the links as it happened to learn them, and they all still have to agree.
 import random
-import redblue { Color, Detour, Edge, Hop, Length, Trees }
+import redblue { Color, Detour, Edge, Failure, Hop, Length, Trees }
 import ./model { Network, network_of }
 import ./shapes { grid }
 
@@ -51,21 +51,25 @@ test "the first bad edge is the first in the caller's list" {
   expect network_of(3, [(2, 9), (0, 1), (0, 7)]).trees() fails :bad_edge(0)
 }
 
-// The same network, in a random order and with its ends swapped at random.
-fn Network.relisted(self, edit rng: random.Rng) -> Network {
-  var edges = copy @edges
-  rng.shuffle(edit edges)
+// `links` has the network's number for each edge in the router's own list.
+data Router { trees: Trees, links: List<Size> }
+
+// Lists the same network in a random order, and with its ends swapped at random.
+fn Network.router(self, edit rng: random.Rng) -> Router {
+  var links = List<Size>.filled_by(@edges.size, number => number)
+  rng.shuffle(edit links)
+  var edges = links.map(link => @edges[link])
   for edit edge in edges {
     if rng.below(2) == 1 { edge = Edge { ..edge, a: edge.b, b: edge.a } }
   }
 
-  Network { ..self, edges }
+  Router { trees: Network { ..self, edges }.trees(), links }
 }
 
 // Gives each node a router with a list of its own, and sends a packet from each in both colors.
 fn Network.expect_delivery(self, edit rng: random.Rng) {
   var routers = List<Trees>()
-  for _ in 0..@node_count { routers.push(@relisted(edit rng).trees()) }
+  for _ in 0..@node_count { routers.push(@router(edit rng).trees) }
   sorted = @sorted().trees()
   for from in 0..@node_count {
     for color in Color.all {
@@ -123,4 +127,65 @@ test "any list gets its sorted form's answers, under its own numbers" (
       expect trees.detour(node, :edge(number)) == sorted.detour(node, :edge(place))
     }
   }
+}
+
+// Whether the hop, which has this router's edge number, leads into the network's failure.
+fn Router.is_blocked(self, hop: Hop, failure: Failure) -> Bool {
+  failure == :node(hop.node) or failure == :edge(@links[hop.edge])
+}
+
+// Each router forwards the packet by its own answers, and only knows about its own hops.
+fn arrives(routers: [Router], start: Size, failure: Failure) -> Bool {
+  var at = start, color: Color? = none
+  for _ in 0..2 * routers.size {
+    router = routers[at]
+    if at == router.trees.root { return true }
+    var hop = router.trees.primary_hop(at) else return false
+    if color is none and router.is_blocked(hop, failure) {
+      color = router.trees.repair(at)?.color else return false
+    }
+
+    if color is some(taken) { hop = router.trees.next_hop(at, taken) else return false }
+    if router.is_blocked(hop, failure) { return false }
+    at = hop.node
+  }
+
+  panic("the packet is in a loop")
+}
+
+// Sends a packet from each working node after each failure, and returns how many were lost.
+fn Network.expect_repairs(self, edit rng: random.Rng) -> Size {
+  var routers = List<Router>(), lost: Size = 0
+  for _ in 0..@node_count { routers.push(@router(edit rng)) }
+  for failure in @failures() {
+    if failure == :node(@root) { continue }
+    for start, distance_left in @distances(failure) {
+      if failure == :node(start) { continue }
+      has_arrived = arrives(routers, start, failure)
+      expect has_arrived == (distance_left is not none)
+      if not has_arrived { lost += 1 }
+    }
+  }
+
+  lost
+}
+
+test "every packet gets around any failure in a grid whose routers each have their own list" {
+  var rng = random.new(each(1, 2, 3, 4, 5))
+  expect grid(8).expect_repairs(edit rng) == 0
+}
+
+test "routers that put alike edges in different orders still get around either one" {
+  var rng = random.new(each(0..20))
+  doubled = network_of(4, [(0, 1), (0, 1), (1, 2), (1, 2), (2, 3), (2, 3), (3, 0), (3, 0)])
+  expect doubled.expect_repairs(edit rng) == 0
+}
+
+test "a packet that has a way left arrives, however each router lists the network" (
+  ends: FewEdges,
+  root: FewNodes,
+  seed: u32,
+) {
+  var rng = random.new(seed)
+  _ = small_network(ends, root).expect_repairs(edit rng)
 }
