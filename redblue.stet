@@ -11,6 +11,7 @@ pub module
 part rules
 
 import ./ears { seat_nodes }
+import ./impacts { edge_impact, node_impacts }
 import ./links { links_of }
 import ./listing { SortedForm, are_renumbered, is_sorted_form, renumber, sorted_form }
 import ./network {
@@ -39,6 +40,7 @@ pub type Detour = repairs.Detour
 pub type Guarded = repairs.Guarded
 pub type Repair = repairs.Repair
 
+pub type Impact = impacts.Impact
 pub type Outcome = trips.Outcome
 pub type Switch = trips.Switch
 pub type Trip = trips.Trip
@@ -66,6 +68,7 @@ pub type Trees {
   red: Tree,
   blue: Tree,
   primary: Tree,
+  node_impacts: List<Impact>,
   seats: ProofOnly<List<Seat?>>,
   sorted: ProofOnly<SortedForm>,
 }
@@ -124,6 +127,7 @@ pub fn Trees.new(node_count: Int, edges: [Edge], root: Int) -> Trees fails Probl
 
   red = color_tree(edges, proof_only(root), seats, :red)
   blue = color_tree(edges, proof_only(root), seats, :blue)
+  by_node = node_impacts(Routes { edges, root, primary, red, blue })
   Trees {
     node_count,
     root,
@@ -131,6 +135,7 @@ pub fn Trees.new(node_count: Int, edges: [Edge], root: Int) -> Trees fails Probl
     red,
     blue,
     primary,
+    node_impacts: by_node,
     seats: proof_only(seats),
     sorted: proof_only(sorted),
   }
@@ -307,6 +312,18 @@ pub fn Trees.trip(self, start: Size, failure: Failure) -> Trip {
   claim terminates
 
   send_packet(@routes(), start, failure)
+}
+
+// What the trips from all the nodes add up to, in constant time.
+pub fn Trees.impact(self, failure: Failure) -> Impact {
+  require @has(failure)
+  claim never panics
+  claim terminates
+
+  match failure {
+    :node(node) => @node_impacts[node]
+    :edge(edge) => edge_impact(@routes(), edge)
+  }
 }
 
 spec fn Trees.plan(self) -> Plan {

@@ -222,6 +222,9 @@ pub fn Tree.passes(self, from: Size, node: Size) -> Bool {
   span.first <= own < span.first + span.size
 }
 
+// How many nodes' paths pass this node, counting its own. It takes constant time.
+pub fn Tree.traffic(self, node: Size) -> Size { @spans[node].size }
+
 // Whether the path that starts at from runs into the failure. It takes constant time.
 pub fn Tree.meets(self, edges: [Edge], from: Size, failure: Failure) -> Bool {
   claim if @follows(edges) { result == runs_into(from, @route(from), failure) }

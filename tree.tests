@@ -41,5 +41,8 @@ test "a path passes the nodes that are on it, and no others" (picks: Picks) {
     for node in 0..picks.size {
       expect tree.passes(from, node) == (node == from or path.any(hop => hop.node == node))
     }
+
+    passing = List.filled_by(picks.size, other => tree.passes(other, from))
+    expect tree.traffic(from) == passing.count(passes => passes)
   }
 }

@@ -1,7 +1,7 @@
 // The rules of NOTES.md, checked the slow and obvious way: break each thing, and search what's
 // left.
 import redblue {
-  Color, Detour, Edge, Failure, Guarded, Hop, Length, Outcome, Repair, Switch, Trees, Trip,
+  Color, Detour, Edge, Failure, Guarded, Hop, Impact, Length, Outcome, Repair, Switch, Trees, Trip,
 }
 
 pub data Network { node_count: Size, edges: List<Edge>, root: Size = 0 }
@@ -150,6 +150,19 @@ fn Network.trip_of(self, trees: Trees, start: Size, failure: Failure) -> Trip {
   Trip { hops, length, switch, outcome }
 }
 
+fn Network.impact_of(self, trees: Trees, failure: Failure) -> Impact {
+  var extra_costs = List<Int>(), cut_off: Size = 0
+  for node in 0..@node_count {
+    trip = trees.trip(node, failure)
+    match trip.outcome {
+      :arrived(extra_cost) => if trip.switch is not none { extra_costs.push(extra_cost) }
+      :dropped(_) => if trees.is_connected(node) and failure != :node(node) { cut_off += 1 }
+    }
+  }
+
+  Impact { rerouted: extra_costs.size, cut_off, greatest_extra_cost: extra_costs.max() else 0 }
+}
+
 pub fn Network.expect_rules(self) {
   trees = @trees()
   distances = @distances(none)
@@ -161,6 +174,7 @@ pub fn Network.expect_rules(self) {
   }
 
   for failure in @failures() {
+    expect trees.impact(failure) == @impact_of(trees, failure)
     for node, distance_left in @distances(failure) {
       working = Color.all.filter(color => {
         distances[node] is not none and not uses_part(node, paths[node][Int(color)], failure)

@@ -1,0 +1,40 @@
+import redblue { Failure, Impact, Trees }
+import ./cases { hub, parallel, ring, square, stalk }
+
+// The nodes that are rerouted, those that are cut off, and the greatest extra cost.
+fn impact_of(trees: Trees, failure: Failure) -> (Int, Int, Int) {
+  Impact { rerouted, cut_off, greatest_extra_cost } = trees.impact(failure)
+  (rerouted, cut_off, greatest_extra_cost)
+}
+
+test "an edge reroutes all the nodes whose primary paths take it" {
+  expect impact_of(ring(), :edge(0)) == (2, 0, 3)
+  expect impact_of(hub(), :edge(0)) == (4, 0, 3)
+}
+
+test "a failure that's on no other node's primary path has no impact" {
+  expect impact_of(ring(), :edge(2)) == (0, 0, 0)
+  expect impact_of(ring(), :node(2)) == (0, 0, 0)
+  expect impact_of(stalk(), :node(4)) == (0, 0, 0)
+  expect impact_of(parallel(), :edge(each(0, 2, 3))) == (0, 0, 0)
+}
+
+test "the nodes that are cut off don't include the failed one, or any that was never connected" {
+  expect impact_of(stalk(), :node(1)) == (0, 2, 0)
+  expect impact_of(stalk(), :edge(0)) == (0, 3, 0)
+}
+
+test "a node can reroute some of its neighbors, and cut off others" {
+  trees = hub()
+  expect impact_of(trees, :node(1)) == (2, 1, 4)
+  trips = [2, 3, 4].map(node => trees.trip(node, :node(1)))
+  expect trips[0].switch?.color == :blue and trips[0].outcome == :arrived(1)
+  expect trips[1].switch?.color == :blue and trips[1].outcome == :arrived(4)
+  expect trips[2].outcome is :dropped(_)
+}
+
+test "the root cuts off every other node" { expect impact_of(hub(), :node(0)) == (0, 5, 0) }
+
+test "a node that switches at no extra cost is still rerouted" {
+  expect impact_of(square(), :node(1)) == (1, 0, 0)
+}
