@@ -41,9 +41,17 @@ fn time_shape(shape: Shape, node_count: Size) {
     if trees.detour(node, :edge(hop.edge)) is not none { saved += 1 }
   }
 
+  detoured = Clock.monotonic()
+
+  // A planner looks for the failure that reroutes the most nodes.
+  var worst = 0
+  for node in 0..node_count { worst = max(worst, trees.impact(:node(node)).rerouted) }
+  for edge in 0..edges.size { worst = max(worst, trees.impact(:edge(edge)).rerouted) }
+
   Console.print(
     "{shape.name}: {edges.size} edges, built in {(built - start).ms()} ms, "
-      + "{saved} detours in {(Clock.monotonic() - built).ms()} ms"
+      + "{saved} detours in {(detoured - built).ms()} ms, "
+      + "all impacts in {(Clock.monotonic() - detoured).ms()} ms (at worst {worst} rerouted)"
   )
 }
 

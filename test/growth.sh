@@ -1,6 +1,7 @@
 #!/bin/sh
-# Building takes O(m log m) time, and every call but `path` then takes constant time. This counts
-# units of work and not seconds, so it gives the same answer on any machine.
+# Building takes O(m log m) time, a path or a trip then takes time in proportion to its hops, and
+# every other call takes constant time. This counts units of work and not seconds, so it gives the
+# same answer on any machine.
 #
 # Each shape is tried at two sizes, one 16 times the other. m log m then grows about 22 times, and
 # m squared 256 times.

@@ -70,6 +70,15 @@ pub fn use_every_node(network: Network) -> Size {
     for failure in [Failure.node(1), :edge(0)] {
       if trees.detour(node, failure) is not none { detours += 1 }
     }
+
+    _ = (trees.primary_hop(node), trees.primary_length(node), trees.repair(node))
+    _ = (trees.impact(:node(0)), trees.impact(:node(node)), trees.impact(:edge(0)))
+
+    // These have few hops, however large the network is. Node 1 is next to the root in each shape.
+    _ = (trees.primary_path(1), trees.trip(1, :node(node)))
+    if trees.primary_hop(node) is some(hop) and trees.repair(node) is none {
+      _ = trees.trip(node, :edge(hop.edge))
+    }
   }
 
   detours
