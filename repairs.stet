@@ -21,17 +21,16 @@ pub fn Routes.tree(self, color: Color) -> read Tree {
 }
 
 // The cheaper of a connected node's colors that avoid the failure, or red if they cost the same.
-pub fn Routes.detour(self, node: Size, failure: Failure) -> Detour? {
-  red = @red.lengths[node]
-  blue = @blue.lengths[node]
+// Without `inline`, a run of these on a large network takes half as long again.
+pub inline fn Routes.detour(self, node: Size, failure: Failure) -> Detour? {
   color: Color = match (@red.meets(@edges, node, failure), @blue.meets(@edges, node, failure)) {
-    (false, false) => if blue.cost < red.cost { :blue } else { :red }
+    (false, false) => if @blue.lengths[node].cost < @red.lengths[node].cost { :blue } else { :red }
     (false, true) => :red
     (true, false) => :blue
     (true, true) => return none
   }
 
-  length = if color == :red { red } else { blue }
+  length = @tree(color).lengths[node]
   Detour { color, length, extra_cost: length.cost - @primary.lengths[node].cost }
 }
 
