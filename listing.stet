@@ -5,8 +5,8 @@
 part proofs/listing
 
 import ./network { Edge, ends_and_cost, have_same_edges, max_count }
+import ./primary { is_primary, wins_tie }
 import ./seats { Seat }
-import ./shortest { is_shortest, spans_network }
 import ./soundness { is_sound, is_well_seated }
 import ./tree { Tree }
 

@@ -8,22 +8,20 @@
 
 pub module
 
-part rules
+part rules, traffic_rules
 
 import ./ears { seat_nodes }
 import ./impacts { edge_impact, node_impacts }
 import ./links { links_of }
-import ./listing { SortedForm, are_renumbered, is_sorted_form, renumber, sorted_form }
+import ./listing { SortedForm, are_renumbered, is_relisting, is_sorted_form, renumber, sorted_form }
 import ./network {
   cost_of, ends_and_cost, have_same_edges, is_loop_free, leads, max_count, runs_into,
 }
-import ./primary { primary_tree }
+import ./primary { is_primary, no_way_wins_a_tie, primary_tree }
 import ./repairs { Routes }
 import ./seats { Seat }
 import ./shortcuts { take_shortcuts }
-import ./shortest {
-  is_shortest, no_way_is_cheaper, route_reaches_root, shortest_tree, spans_network,
-}
+import ./shortest { is_attached, no_way_is_cheaper, route_reaches_root, shortest_tree }
 import ./soundness { Plan, color_tree, is_sound }
 import ./tree { Tree, adds_costs }
 import ./trips { send_packet }
@@ -74,8 +72,7 @@ pub type Trees {
 }
   claim come_from_sorted_form(@node_count, @edges, @root, @sorted, @seats)
   claim @seats.size == @node_count <= max_count and @plan().is_checked()
-  claim @primary.next.size == @node_count
-  claim spans_network(@primary, @edges, @root) and is_shortest(@primary, @edges)
+  claim @primary.next.size == @node_count and is_primary(@primary, @edges, @root)
   claim adds_costs(@edges, @red.next, @red.lengths)
     and adds_costs(@edges, @blue.next, @blue.lengths)
 
@@ -118,7 +115,7 @@ pub fn Trees.new(node_count: Int, edges: [Edge], root: Int) -> Trees fails Probl
   layout.primary.renumber(sorted.numbers)
   Layout { seats, primary } = take layout
   proof listing.renumbered_seats_are_sound(edges, sorted, root, sorted_seats, seats)
-  proof listing.renumbered_tree_is_shortest(edges, sorted, root, sorted_primary, primary)
+  proof listing.renumbered_tree_is_primary(edges, sorted, root, sorted_primary, primary)
 
   // This is proved to pass. It still runs, for the sake of builds that skip the proofs.
   if seats.size != node_count or not is_sound(edges, root, seats) {
@@ -149,7 +146,7 @@ fn lay_out(node_count: Size, edges: [Edge], root: Size) -> Layout {
   proved require every edge in edges { edge.is_within(node_count) }
   claim result.seats.size == result.primary.next.size == node_count
   claim is_sound(edges, root, result.seats)
-  claim spans_network(result.primary, edges, root), is_shortest(result.primary, edges)
+  claim is_primary(result.primary, edges, root)
   claim never panics
   claim terminates
 

@@ -239,6 +239,15 @@ pub proof fn routers_agree(one: Trees, other: Trees, node: Size, color: Color) {
   }
 
   listing.sorted_forms_agree(one.edges, one.sorted, other.edges, other.sorted)
+  seats = lay_out(one.node_count, one.sorted.edges, one.root).seats
+  prove are_renumbered(seats, one.seats, one.sorted.numbers)
+  prove are_renumbered(seats, other.seats, other.sorted.numbers)
+  if seats[node] is some(seat) {
+    place = seat.way(color).hop.edge
+    prove one.next_hop(node, color)?.edge == one.sorted.numbers.get(place)
+    prove other.next_hop(node, color)?.edge == other.sorted.numbers.get(place)
+    prove is_relisting(one.sorted, one.edges) and is_relisting(other.sorted, other.edges)
+  }
 }
 
 // Whether a packet passes just this path's nodes and then stops, if each node asks its own router.

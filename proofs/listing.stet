@@ -61,19 +61,47 @@ pub proof fn renumbered_seats_are_sound(
   prove every node in 0..after.size { is_well_seated(edges, root, after, node) }
 }
 
-pub proof fn renumbered_tree_is_shortest(
+pub proof fn renumbered_tree_is_primary(
   edges: [Edge],
   sorted: SortedForm,
   root: Size,
   before: Tree,
   after: Tree,
 ) {
-  require is_relisting(sorted, edges), after.is_renumbered(before, sorted.numbers)
-  require spans_network(before, sorted.edges, root), is_shortest(before, sorted.edges)
-  claim spans_network(after, edges, root), is_shortest(after, edges)
+  require is_sorted_form(sorted, edges), after.is_renumbered(before, sorted.numbers)
+  require is_primary(before, sorted.edges, root)
+  claim is_primary(after, edges, root)
 
   prove every index, edge in edges {
     sorted.numbers.has(index)
       and any other in sorted.edges { ends_and_cost(other) == ends_and_cost(edge) }
   }
+
+  prove every at, number in sorted.numbers {
+    edges[number].is_within(after.next.size)
+      and wins_tie(after, edges[number].a, edges[number].b, number, edges[number].cost)
+      and wins_tie(after, edges[number].b, edges[number].a, number, edges[number].cost)
+  } by {
+    tie_is_still_won(edges, sorted, root, before, after, at, sorted.edges[at].a, sorted.edges[at].b)
+    tie_is_still_won(edges, sorted, root, before, after, at, sorted.edges[at].b, sorted.edges[at].a)
+  }
+}
+
+// Edges only decide a tie if they're alike in ends and cost, and those keep the caller's order.
+proof fn tie_is_still_won(
+  edges: [Edge],
+  sorted: SortedForm,
+  root: Size,
+  before: Tree,
+  after: Tree,
+  at: Int,
+  from: Int,
+  to: Int,
+) {
+  require is_sorted_form(sorted, edges), after.is_renumbered(before, sorted.numbers)
+  require is_primary(before, sorted.edges, root)
+  require 0 <= at < edges.size, sorted.edges[at].joins(from, to)
+  claim wins_tie(after, from, to, sorted.numbers[at], sorted.edges[at].cost)
+
+  prove wins_tie(before, from, to, at, sorted.edges[at].cost)
 }
