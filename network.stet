@@ -86,6 +86,22 @@ pub spec fn cost_of(edges: [Edge], hops: [Hop]) -> Int {
   (edges.get(hop.edge)?.cost else 0) + cost_of(edges, hops[1..])
 }
 
+// Whether the hop's edge or its next node has failed.
+pub spec fn is_blocked(hop: Hop, failure: Failure) -> Bool {
+  match failure {
+    :node(node) => hop.node == node
+    :edge(edge) => hop.edge == edge
+  }
+}
+
+// The part of a path that comes before its first blocked hop.
+pub spec fn until_blocked(hops: [Hop], failure: Failure) -> [Hop] {
+  hop = hops.first() else return []
+  if is_blocked(hop, failure) { [] } else { [hop] + until_blocked(hops[1..], failure) }
+}
+
+pub spec fn last_node(from: Size, hops: [Hop]) -> Size { hops.last()?.node else from }
+
 // Whether the lists have the same edges at the same costs, in any order and with either end first.
 pub spec fn have_same_edges(one: [Edge], other: [Edge]) -> Bool {
   is_permutation(one.map(edge => ends_and_cost(edge)), other.map(edge => ends_and_cost(edge)))

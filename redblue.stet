@@ -8,14 +8,15 @@
 
 pub module
 
-part rules, traffic_rules
+part rules, traffic_rules, proofs/traffic_rules
 
 import ./ears { seat_nodes }
 import ./impacts { edge_impact, node_impacts }
 import ./links { links_of }
 import ./listing { SortedForm, are_renumbered, is_relisting, is_sorted_form, renumber, sorted_form }
 import ./network {
-  cost_of, ends_and_cost, have_same_edges, is_loop_free, leads, max_count, runs_into,
+  cost_of, crosses, ends_and_cost, have_same_edges, is_blocked, is_loop_free, last_node, leads,
+  max_count, runs_into, until_blocked,
 }
 import ./primary { is_primary, no_way_wins_a_tie, primary_tree }
 import ./repairs { Routes }
@@ -24,7 +25,7 @@ import ./shortcuts { take_shortcuts }
 import ./shortest { is_attached, no_way_is_cheaper, route_reaches_root, shortest_tree }
 import ./soundness { Plan, color_tree, is_sound }
 import ./tree { Tree, adds_costs }
-import ./trips { send_packet }
+import ./trips { is_trip, send_packet, stop, walk }
 
 pub type Cost = network.Cost
 

@@ -1,6 +1,7 @@
 // Which color a node turns to when something fails.
 import ./network { Color, Edge, Failure, Length }
-import ./tree { Tree }
+import ./shortest { spans_network }
+import ./tree { Tree, adds_costs }
 
 // A node's whole way to the root on one color. `extra_cost` is how much more that costs than the
 // node's cheapest path did before anything failed.
@@ -42,4 +43,13 @@ pub fn Routes.repair(self, node: Size) -> Repair? {
 
 fn repair_by(detour: Detour, guards: Guarded) -> Repair {
   Repair { color: detour.color, guards, length: detour.length, extra_cost: detour.extra_cost }
+}
+
+// Whether the three trees are of one network, so that asking about its nodes can't panic.
+pub spec fn Routes.fit(self) -> Bool {
+  @red.next.size == @blue.next.size == @primary.next.size
+    and spans_network(@primary, @edges, @root)
+    and adds_costs(@edges, @primary.next, @primary.lengths)
+    and adds_costs(@edges, @red.next, @red.lengths)
+    and adds_costs(@edges, @blue.next, @blue.lengths)
 }

@@ -56,15 +56,119 @@ pub proof fn no_way_beats_the_primary_path(trees: Trees, node: Size, way: [Hop])
   }
 }
 
-proof fn primary_tree_has_the_connected_nodes(trees: Trees, node: Size) {
+// A repair is the detour around the primary hop's next node, or else the one around its edge.
+// rules.stet says what a detour is.
+pub proof fn a_repair_guards_all_that_it_can(trees: Trees, node: Size) {
   require node < trees.node_count
-  claim trees.is_connected(node) == is_attached(trees.primary, trees.root, node)
-
-  if trees.is_connected(node) {
-    soundness.color_reaches_root(trees.plan(), :red, node)
-    no_way_is_cheaper(trees.primary, trees.edges, trees.root, node, trees.red.route(node))
-  } else if is_attached(trees.primary, trees.root, node) {
-    route_reaches_root(trees.primary, trees.edges, trees.root, node)
-    no_node_is_left_out(trees, node, trees.primary.route(node))
+  claim if trees.primary_hop(node) is some(hop) {
+    if trees.detour(node, :node(hop.node)) is some(detour) {
+      is_repair_by(trees.repair(node), detour, :node)
+        and trees.survives(node, detour.color, :edge(hop.edge))
+    } else if trees.detour(node, :edge(hop.edge)) is some(detour) {
+      is_repair_by(trees.repair(node), detour, :edge)
+    } else {
+      trees.repair(node) is none
+    }
+  } else {
+    trees.repair(node) is none
   }
+
+  primary_tree_has_the_connected_nodes(trees, node)
+  if trees.primary_hop(node) is some(hop) {
+    guarding_the_node_guards_the_edge(trees, node, hop, :red)
+    guarding_the_node_guards_the_edge(trees, node, hop, :blue)
+  }
+}
+
+pub spec fn is_repair_by(answer: Repair?, detour: Detour, guards: Guarded) -> Bool {
+  answer is some(repair)
+    and repair.guards == guards
+    and repair.color == detour.color
+    and repair.length == detour.length
+    and repair.extra_cost == detour.extra_cost
+}
+
+// A packet follows primary hops until one is blocked, and then that node's repair, if it has one,
+// until a hop of that is blocked.
+pub proof fn a_trip_switches_once(trees: Trees, start: Size, failure: Failure) {
+  require start < trees.node_count, trees.has(failure)
+
+  spec trip = trees.trip(start, failure)
+  claim if failure != :node(start) and trees.primary_path(start) is some(path) {
+    first = until_blocked(path, failure)
+    turn = last_node(start, first)
+    if first != path and trees.repair(turn) is some(repair) {
+      trip.switch == Switch { node: turn, color: repair.color }
+        and trees.path(turn, repair.color) is some(rest)
+        and trip.hops == first + until_blocked(rest, failure)
+    } else {
+      trip.switch is none and trip.hops == first
+    }
+  } else {
+    trip.hops.is_empty() and trip.switch is none and trip.outcome == :dropped(start)
+  }
+
+  trips.walk_is_route_until_blocked(trees.primary, start, failure)
+  blocked = stop(trees.primary, start, failure)
+  primary_tree_has_the_connected_nodes(trees, start)
+  primary_tree_has_the_connected_nodes(trees, blocked)
+  if trees.repair(blocked) is some(repair) {
+    trips.walk_is_route_until_blocked(trees.tree(repair.color), blocked, failure)
+  }
+}
+
+// A trip's hops are real, and don't touch the failure. Its length and its outcome are theirs.
+pub proof fn a_trip_is_true(trees: Trees, start: Size, failure: Failure) {
+  require start < trees.node_count, trees.has(failure)
+
+  spec trip = trees.trip(start, failure)
+  claim trip.length.hops == trip.hops.size, trip.length.cost == cost_of(trees.edges, trip.hops)
+  claim failure == :node(start) or not runs_into(start, trip.hops, failure)
+  claim match trip.outcome {
+    :arrived(extra_cost) => leads(trees.edges, start, trip.hops, trees.root)
+      and failure != :node(start)
+      and trees.shortest_cost(start) is some(cost)
+      and extra_cost == trip.length.cost - cost
+      and extra_cost >= 0
+    :dropped(node) =>
+      leads(trees.edges, start, trip.hops, node) and (node != trees.root or failure == :node(node))
+  }
+
+  if failure != :node(start) {
+    turn = stop(trees.primary, start, failure)
+    trips.walk_is_measured(trees.primary, trees.edges, start, failure)
+    trips.walk_avoids_failure(trees.primary, start, failure)
+    if trees.repair(turn) is some(repair) {
+      taken = trees.tree(repair.color)
+      soundness.color_follows_edges(trees.plan(), repair.color)
+      trips.walk_is_measured(taken, trees.edges, turn, failure)
+      trips.walk_avoids_failure(taken, turn, failure)
+      trips.paths_join(
+        trees.edges,
+        start,
+        walk(trees.primary, start, failure),
+        turn,
+        walk(taken, turn, failure),
+        stop(taken, turn, failure),
+        failure,
+      )
+    }
+
+    if trip.outcome is :arrived(_) { no_way_beats_the_shortest_cost(trees, start, trip.hops) }
+  }
+}
+
+// The harm to rule out: a packet that's lost, though its node still has a way to the root.
+pub proof fn a_connected_packet_arrives(trees: Trees, start: Size, failure: Failure, way: [Hop]) {
+  require start < trees.node_count, trees.has(failure)
+  require leads(trees.edges, start, way, trees.root), not runs_into(start, way, failure)
+
+  spec trip = trees.trip(start, failure)
+  claim trip.outcome is :arrived(_)
+  claim leads(trees.edges, start, trip.hops, trees.root), not runs_into(start, trip.hops, failure)
+
+  a_connected_node_has_a_working_color(trees, start, failure, way)
+  a_trip_is_true(trees, start, failure)
+  stop_is_spared(trees, start, failure)
+  trip_fares_as_its_stop(trees, start, failure)
 }
