@@ -11,7 +11,9 @@ pub module
 part rules, traffic_rules, proofs/traffic_rules
 
 import ./ears { seat_nodes }
-import ./impacts { edge_impact, node_impacts }
+import ./impacts {
+  are_node_impacts, edge_impact, extra_cost_below, is_lost, is_saved, is_tally, node_impacts,
+}
 import ./links { links_of }
 import ./listing { SortedForm, are_renumbered, is_relisting, is_sorted_form, renumber, sorted_form }
 import ./network {
@@ -76,6 +78,11 @@ pub type Trees {
   claim @primary.next.size == @node_count and is_primary(@primary, @edges, @root)
   claim adds_costs(@edges, @red.next, @red.lengths)
     and adds_costs(@edges, @blue.next, @blue.lengths)
+  claim @node_impacts.size == @node_count
+    and are_node_impacts(
+      Routes { edges: @edges, root: @root, primary: @primary, red: @red, blue: @blue },
+      @node_impacts,
+    )
 
 // Edges may be parallel or join a node to itself, and nodes may be cut off from the root. The order
 // of the list doesn't change the trees, apart from that of edges that are alike in ends and cost,

@@ -36,6 +36,10 @@ pub inline fn Routes.detour(self, node: Size, failure: Failure) -> Detour? {
 }
 
 pub fn Routes.repair(self, node: Size) -> Repair? {
+  proved require @fit(), node < @primary.next.size
+  claim never panics
+  claim terminates
+
   hop = try @primary.next[node]
   if @detour(node, :node(hop.node)) is some(detour) { return repair_by(detour, :node) }
   repair_by(try @detour(node, :edge(hop.edge)), :edge)

@@ -172,3 +172,61 @@ pub proof fn a_connected_packet_arrives(trees: Trees, start: Size, failure: Fail
   stop_is_spared(trees, start, failure)
   trip_fares_as_its_stop(trees, start, failure)
 }
+
+// An impact is exactly what the trips from all the nodes add up to.
+pub proof fn an_impact_adds_up_the_trips(trees: Trees, failure: Failure) {
+  require trees.has(failure)
+
+  spec impact = trees.impact(failure)
+  spec nodes = range_list(0, trees.node_count)
+  claim impact.rerouted == nodes.count(node => rerouting_cost(trees, node, failure) is not none)
+  claim impact.cut_off == nodes.count(node => is_cut_off(trees, node, failure))
+  claim every node in 0..trees.node_count {
+    if rerouting_cost(trees, node, failure) is some(cost) { cost <= impact.greatest_extra_cost }
+  }
+
+  claim if impact.rerouted == 0 {
+    impact.greatest_extra_cost == 0
+  } else {
+    any node in 0..trees.node_count {
+      rerouting_cost(trees, node, failure) == impact.greatest_extra_cost
+    }
+  }
+
+  (routes, count) = (trees.routes(), trees.node_count)
+  prove is_tally(routes, failure, impact, count)
+  prove every node in 0..count {
+    rerouting_cost(trees, node, failure) == extra_cost_below(routes, node, failure, count)
+      and is_cut_off(trees, node, failure) == is_lost(routes, node, failure, count)
+      and if rerouting_cost(trees, node, failure) is some(cost) { cost >= 0 }
+  } by {
+    trip_is_tallied(trees, node, failure)
+  }
+
+  count_same(
+    nodes,
+    node => rerouting_cost(trees, node, failure) is not none,
+    node => is_saved(routes, node, failure, count),
+  )
+  count_same(
+    nodes,
+    node => is_cut_off(trees, node, failure),
+    node => is_lost(routes, node, failure, count),
+  )
+  count_range(nodes, node => rerouting_cost(trees, node, failure) is not none)
+}
+
+// The extra cost of the node's trip, if that switches and arrives.
+pub spec fn rerouting_cost(trees: Trees, node: Int, failure: Failure) -> Int? {
+  if not 0 <= node < trees.node_count or not trees.has(failure) { return none }
+  trip = trees.trip(node, failure)
+  if trip.switch is not none and trip.outcome is :arrived(extra_cost) { extra_cost } else { none }
+}
+
+pub spec fn is_cut_off(trees: Trees, node: Int, failure: Failure) -> Bool {
+  0 <= node < trees.node_count
+    and trees.has(failure)
+    and trees.trip(node, failure).outcome is :dropped(_)
+    and failure != :node(node)
+    and trees.is_connected(node)
+}

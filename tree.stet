@@ -223,7 +223,13 @@ pub fn Tree.passes(self, from: Size, node: Size) -> Bool {
 }
 
 // How many nodes' paths pass this node, counting its own. It takes constant time.
-pub fn Tree.traffic(self, node: Size) -> Size { @spans[node].size }
+pub fn Tree.traffic(self, node: Size) -> Size {
+  claim result == range_list(0, @next.size).count(from => @reaches(from, node))
+
+  size = @spans[node].size
+  proof span_counts_paths(self, node)
+  size
+}
 
 // Whether the path that starts at from runs into the failure. It takes constant time.
 pub fn Tree.meets(self, edges: [Edge], from: Size, failure: Failure) -> Bool {

@@ -157,3 +157,18 @@ proof fn color_arrives_if_it_survives(trees: Trees, from: Size, color: Color, fa
   stop_is_connected(trees, from, color, failure)
   paths_follow_next_hops(trees, stop(trees.tree(color), from, failure), color)
 }
+
+proof fn trip_is_tallied(trees: Trees, node: Size, failure: Failure) {
+  require node < trees.node_count, trees.has(failure)
+  claim rerouting_cost(trees, node, failure)
+    == extra_cost_below(trees.routes(), node, failure, trees.node_count)
+  claim is_cut_off(trees, node, failure) == is_lost(trees.routes(), node, failure, trees.node_count)
+  claim if rerouting_cost(trees, node, failure) is some(cost) { cost >= 0 }
+
+  a_trip_is_true(trees, node, failure)
+  if failure != :node(node) {
+    trip_fares_as_its_stop(trees, node, failure)
+    turn = stop(trees.primary, node, failure)
+    if trees.primary_hop(turn) is some(hop) { repair_works_if_it_can(trees, turn, hop, failure) }
+  }
+}

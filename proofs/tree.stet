@@ -149,6 +149,62 @@ proof fn unrelated_spans_are_apart(tree: Tree, one: Int, other: Int) {
   }
 }
 
+// How many nodes have their own numbers in this range.
+spec fn numbered_within(tree: Tree, low: Int, high: Int) -> Int {
+  range_list(0, tree.spans.size).count(node => low <= number_of(tree, node) < high)
+}
+
+spec fn number_of(tree: Tree, node: Int) -> Int { tree.spans.get(node)?.first else -1 }
+
+proof fn numbers_are_distinct(tree: Tree, one: Int, other: Int) {
+  require 0 <= one < tree.next.size, 0 <= other < tree.next.size, one != other
+  claim number_of(tree, one) != number_of(tree, other)
+
+  spans_tell_paths(tree, one, other)
+  spans_grow_along_paths(tree, one, other)
+}
+
+proof fn range_holds_no_more_than_its_size(tree: Tree, low: Int, high: Int) {
+  require low <= high
+  claim numbered_within(tree, low, high) <= high - low
+
+  within = range_list(0, tree.spans.size).filter(node => low <= number_of(tree, node) < high)
+  prove every one in 0..tree.next.size {
+    every other in 0..one { number_of(tree, one) != number_of(tree, other) }
+  } by {
+    numbers_are_distinct(tree, one, other)
+  }
+
+  pigeonhole_in_range(within, node => number_of(tree, node), low, high)
+}
+
+// There are as many numbers as nodes, so every number in a span is some node's own.
+proof fn span_counts_paths(tree: Tree, node: Int) {
+  require 0 <= node < tree.next.size
+  claim tree.spans[node].size
+    == range_list(0, tree.next.size).count(from => tree.reaches(from, node))
+
+  (low, high, count) = (Int(tree.spans[node].first), end_of(tree.spans[node]), tree.next.size)
+  range_holds_no_more_than_its_size(tree, 0, low)
+  range_holds_no_more_than_its_size(tree, low, high)
+  range_holds_no_more_than_its_size(tree, high, count)
+  prove numbered_within(tree, 0, low)
+      + numbered_within(tree, low, high)
+      + numbered_within(tree, high, count)
+    == count
+  prove every from in 0..count {
+    tree.reaches(from, node) == (low <= number_of(tree, from) < high)
+  } by {
+    spans_tell_paths(tree, from, node)
+  }
+
+  count_same(
+    range_list(0, count),
+    from => tree.reaches(from, node),
+    from => low <= number_of(tree, from) < high,
+  )
+}
+
 pub proof fn route_visits(tree: Tree, from: Int, node: Int) {
   claim visits(from, tree.route(from), node) == tree.reaches(from, node)
   decreases tree.depth(from)
