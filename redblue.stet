@@ -8,7 +8,7 @@
 
 pub module
 
-part rules, traffic_rules, proofs/traffic_rules
+part rules, traffic_rules, proofs/routers, proofs/traffic_rules
 
 import ./ears { seat_nodes }
 import ./impacts {
@@ -20,7 +20,7 @@ import ./network {
   cost_of, crosses, ends_and_cost, have_same_edges, is_blocked, is_loop_free, last_node, leads,
   max_count, runs_into, until_blocked,
 }
-import ./primary { is_primary, no_way_wins_a_tie, primary_tree }
+import ./primary { is_primary, no_way_wins_a_tie, primary_tree, wins_tie }
 import ./repairs { Routes }
 import ./seats { Seat }
 import ./shortcuts { take_shortcuts }
