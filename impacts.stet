@@ -29,7 +29,6 @@ pub fn node_impacts(routes: Routes) -> List<Impact> {
   }
 
   for node, next in routes.primary.next {
-    invariant impacts.size == routes.primary.next.size
     invariant every failed, impact in impacts { is_tally(routes, :node(failed), impact, node) }
 
     prove every failed, impact in impacts {
@@ -63,6 +62,8 @@ pub fn edge_impact(routes: Routes, edge: Size) -> Impact {
   proof tally_skips(routes, :edge(edge), impact, 0, node)
   if routes.primary.next[node]?.edge == edge {
     impact.add_blocked(routes, node, :edge(edge))
+
+    // No later node is blocked.
     proof tally_skips(routes, :edge(edge), impact, node + 1, routes.primary.next.size)
   } else {
     proof tally_skips(routes, :edge(edge), impact, node, routes.primary.next.size)

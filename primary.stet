@@ -23,8 +23,6 @@ pub fn primary_tree(links: graph.Network, edges: [Edge], shortest: Tree, root: S
   edge_costs = edges.map(edge => edge.cost)
   var sweep = Sweep.new(shortest, proof_only(edges), root), done: Size = 0
   while done < sweep.found.size {
-    invariant sweep.shortest == shortest and sweep.edges == edges and sweep.root == root
-    invariant done <= sweep.found.size
     invariant if done < sweep.found.size { sweep.is_near(sweep.found[done]) }
     invariant every at in 0..done { sweep.has_tried_edges(sweep.found[at]) }
     decreases shortest.next.size + 1 - done
@@ -39,11 +37,6 @@ pub fn primary_tree(links: graph.Network, edges: [Edge], shortest: Tree, root: S
 
       edge = links.out_edges(node)[at]
       sweep.try_hop(neighbor, Hop { node, edge }, edge_costs[edge])
-    }
-
-    prove sweep.has_tried_edges(node)
-    prove every at in 0..done { sweep.has_tried_edges(sweep.found[at]) } by {
-      tried_edges_stay_tried(before, sweep, before.found[at])
     }
 
     done += 1

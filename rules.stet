@@ -245,8 +245,9 @@ pub proof fn routers_agree(one: Trees, other: Trees, node: Size, color: Color) {
   if seats[node] is some(seat) {
     place = seat.way(color).hop.edge
     prove one.next_hop(node, color)?.edge == one.sorted.numbers.get(place)
+
+    // The other router's edge has the same place in the sorted form.
     prove other.next_hop(node, color)?.edge == other.sorted.numbers.get(place)
-    prove is_relisting(one.sorted, one.edges) and is_relisting(other.sorted, other.edges)
   }
 }
 

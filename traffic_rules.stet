@@ -37,7 +37,6 @@ pub proof fn primary_paths_follow_primary_hops(trees: Trees, node: Size) {
   }
 
   primary_tree_has_the_connected_nodes(trees, node)
-  if trees.primary_hop(node) is some(hop) { primary_tree_has_the_connected_nodes(trees, hop.node) }
 }
 
 // No way comes before the primary path: by cost, then hops, then next node, and then edge.
@@ -140,7 +139,6 @@ pub proof fn a_trip_is_true(trees: Trees, start: Size, failure: Failure) {
     trips.walk_avoids_failure(trees.primary, start, failure)
     if trees.repair(turn) is some(repair) {
       taken = trees.tree(repair.color)
-      soundness.color_follows_edges(trees.plan(), repair.color)
       trips.walk_is_measured(taken, trees.edges, turn, failure)
       trips.walk_avoids_failure(taken, turn, failure)
       trips.paths_join(

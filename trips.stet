@@ -68,7 +68,6 @@ fn Packet.follow(edit self, edges: ProofOnly<List<Edge>>, tree: Tree, failure: F
 
   from = @at
   while tree.next[@at] is some(hop) and not failure.blocks(hop) {
-    invariant @at < tree.next.size and tree.lengths[@at].cost <= tree.lengths[from].cost
     invariant @hops.size + tree.depth(@at) == (old @hops).size + tree.depth(from)
     invariant stop(tree, @at, failure) == stop(tree, from, failure)
     invariant @hops + walk(tree, @at, failure) == old @hops + walk(tree, from, failure)

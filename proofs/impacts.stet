@@ -10,10 +10,7 @@ proof fn blocked_packets_pass(routes: Routes, start: Size, node: Size, failure: 
 
   tree = routes.primary
   depth_falls_along_paths(tree, start, node)
-  if tree.step(start) is some(hop) {
-    depth_falls_along_paths(tree, hop.node, node)
-    blocked_packets_pass(routes, hop.node, node, failure)
-  }
+  if tree.step(start) is some(hop) { blocked_packets_pass(routes, hop.node, node, failure) }
 }
 
 proof fn counts_add(
@@ -33,9 +30,6 @@ proof fn tally_skips(routes: Routes, failure: Failure, impact: Impact, from: Int
   claim is_tally(routes, failure, impact, to)
 
   starts = range_list(0, routes.primary.next.size)
-  prove every start in starts {
-    meets_below(routes, start, failure, from) == meets_below(routes, start, failure, to)
-  }
 
   count_same(
     starts,
@@ -106,12 +100,5 @@ proof fn tally_adds(routes: Routes, failure: Failure, before: Impact, after: Imp
       start => is_saved(routes, start, failure, node),
       start => is_saved(routes, start, failure, node + 1),
     )
-  }
-
-  prove every start in 0..tree.next.size {
-    if is_saved(routes, start, failure, node) {
-      extra_cost_below(routes, start, failure, node + 1)
-        == extra_cost_below(routes, start, failure, node)
-    }
   }
 }

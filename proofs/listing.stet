@@ -83,6 +83,8 @@ pub proof fn renumbered_tree_is_primary(
       and wins_tie(after, edges[number].b, edges[number].a, number, edges[number].cost)
   } by {
     tie_is_still_won(edges, sorted, root, before, after, at, sorted.edges[at].a, sorted.edges[at].b)
+
+    // The same goes for the other direction.
     tie_is_still_won(edges, sorted, root, before, after, at, sorted.edges[at].b, sorted.edges[at].a)
   }
 }
@@ -102,6 +104,4 @@ proof fn tie_is_still_won(
   require is_primary(before, sorted.edges, root)
   require 0 <= at < edges.size, sorted.edges[at].joins(from, to)
   claim wins_tie(after, from, to, sorted.numbers[at], sorted.edges[at].cost)
-
-  prove wins_tie(before, from, to, at, sorted.edges[at].cost)
 }

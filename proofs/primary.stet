@@ -79,11 +79,6 @@ spec fn Sweep.has_tried_edges(self, node: Int) -> Bool {
   }
 }
 
-proof fn tried_edges_stay_tried(before: Sweep, after: Sweep, node: Int) {
-  require after.follows_from(before), before.has_tried_edges(node)
-  claim after.has_tried_edges(node)
-}
-
 spec fn Sweep.is_finished(self) -> Bool {
   every node in @found { @has_tried_edges(node) }
 }
@@ -93,11 +88,7 @@ proof fn connected_node_is_found(sweep: Sweep, node: Int) {
   claim sweep.is_found(node)
   decreases sweep.shortest.depth(node)
 
-  if sweep.shortest.step(node) is some(hop) {
-    connected_node_is_found(sweep, hop.node)
-    prove sweep.has_tried_edges(hop.node)
-    prove sweep.has_tried(node, hop.node, hop.edge)
-  }
+  if sweep.shortest.step(node) is some(hop) { connected_node_is_found(sweep, hop.node) }
 }
 
 proof fn lengths_agree(sweep: Sweep, tree: Tree, node: Int) {
@@ -148,6 +139,5 @@ pub proof fn no_way_wins_a_tie(tree: Tree, edges: [Edge], root: Int, from: Int, 
   if way.first() is some(hop) {
     no_way_is_cheaper(tree, edges, root, hop.node, way[1..])
     no_way_wins_a_tie(tree, edges, root, hop.node, way[1..])
-    prove wins_tie(tree, from, hop.node, hop.edge, edges[hop.edge].cost)
   }
 }

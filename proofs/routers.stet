@@ -59,8 +59,6 @@ proof fn relisted_way_avoids_failure(
     relisted_way_avoids_failure(one, failure, other, other_failure, hop.node, way[1..])
     edge_has_a_twin(one, other, hop.edge)
     if failure is :edge(failed) { edge_has_a_twin(one, other, failed) }
-    prove other_way[1..] == relisted(one, failure, other, other_failure, way[1..])
-    prove crosses(other.edges, from, other_way[0]) and not is_blocked(other_way[0], other_failure)
   }
 }
 
@@ -133,8 +131,6 @@ proof fn any_two_routers_agree(
     other < routers.size
   claim are_of_same_network(routers[one], routers[other])
   claim are_same_failure(routers[one], failures[one], routers[other], failures[other])
-
-  prove are_of_same_network(trees, routers[one]) and are_of_same_network(trees, routers[other])
 }
 
 // After the switch, the packet never comes back to the node that switched. If an edge failed, that
@@ -223,7 +219,6 @@ proof fn primary_hops_deliver(
   decreases trees.primary.depth(at)
 
   router = routers[at]
-  primary_paths_follow_primary_hops(router, at)
   primary_lengths_agree(trees, router, at)
   prove failures[at] != :node(at)
   if router.primary_hop(at) is some(hop) {
@@ -231,7 +226,6 @@ proof fn primary_hops_deliver(
       repair_delivers(trees, failure, routers, failures, at, hop, hops_left)
     } else {
       next_node_is_spared(router, at, hop, failures[at])
-      any_two_routers_agree(trees, failure, routers, failures, at, hop.node)
       routers_agree_on_who_is_spared(
         router,
         failures[at],

@@ -65,8 +65,6 @@ proof fn next_node_is_spared(trees: Trees, from: Size, hop: Hop, failure: Failur
   way = way_of(trees, from, failure)
   way_avoids_failure(trees, from, failure)
   back = Hop { node: from, edge: hop.edge }
-  prove crosses(trees.edges, hop.node, back)
-  trips.paths_join(trees.edges, hop.node, [back], from, way, trees.root, failure)
   a_connected_node_has_a_working_color(trees, hop.node, failure, [back] + way)
 }
 
@@ -90,9 +88,6 @@ proof fn guarding_the_node_guards_the_edge(trees: Trees, node: Size, hop: Hop, c
   }
 
   soundness.color_follows_edges(trees.plan(), color)
-  if trees.tree(color).step(node) is some(first) {
-    tree.reach_is_transitive(trees.tree(color), node, first.node, hop.node)
-  }
 }
 
 // The repair works whenever any color would.
@@ -155,7 +150,6 @@ proof fn color_arrives_if_it_survives(trees: Trees, from: Size, color: Color, fa
   soundness.color_follows_edges(trees.plan(), color)
   trips.walk_avoids_failure(trees.tree(color), from, failure)
   stop_is_connected(trees, from, color, failure)
-  paths_follow_next_hops(trees, stop(trees.tree(color), from, failure), color)
 }
 
 proof fn trip_is_tallied(trees: Trees, node: Size, failure: Failure) {

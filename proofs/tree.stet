@@ -161,7 +161,6 @@ proof fn numbers_are_distinct(tree: Tree, one: Int, other: Int) {
   claim number_of(tree, one) != number_of(tree, other)
 
   spans_tell_paths(tree, one, other)
-  spans_grow_along_paths(tree, one, other)
 }
 
 proof fn range_holds_no_more_than_its_size(tree: Tree, low: Int, high: Int) {

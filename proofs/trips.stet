@@ -52,7 +52,6 @@ pub proof fn paths_join(
   decreases first.size
 
   if first.first() is some(hop) {
-    prove (first + rest)[1..] == first[1..] + rest
     paths_join(edges, hop.node, first[1..], middle, rest, to, failure)
   }
 }
