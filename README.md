@@ -1,5 +1,5 @@
 # redblue
-Gives every node of a network two next hops toward a root, a red one and a blue one, whose paths share no point of failure unless the network makes that unavoidable. When a link or a node breaks, a packet can switch to the color that survives, with no new routes to compute.
+Gives every node of a network two next hops toward a root, a red one and a blue one, whose paths share no point of failure unless the network makes that unavoidable. When a link or a node breaks, a packet can switch to the color that survives, with no new routes to compute. Until then it can take the cheapest path, since each node also gets a primary hop, and a color that's ready for when that hop fails.
 
 Add it to your project with `stet add PATH/TO/redblue net/redblue`.
 
@@ -28,10 +28,40 @@ fn main() {
 
 Once a packet takes a color, it has to stay on that color all the way to the root. demo/main.stet is a longer example.
 
+## In a router
+Only the router next to a failure notices it, and it can't tell whether the edge or the neighbor died. So it fills in its table beforehand, from its own list of the edges:
+
+```stet
+import net/redblue { Color, Edge, Hop, Trees }
+
+data Table { primary: Hop?, repair: Color?, red: Hop?, blue: Hop? }
+
+fn main() {
+  // A ring of five nodes. This router is node 2.
+  edges = List.filled_by(5, node => Edge { a: node, b: (node + 1) % 5 })
+  trees = Trees.new(5, edges, root: 0)
+  table = Table {
+    primary: trees.primary_hop(2),
+    repair: trees.repair(2)?.color,
+    red: trees.next_hop(2, :red),
+    blue: trees.next_hop(2, :blue),
+  }
+
+  if table.primary is some(hop) and table.repair is some(color) {
+    Console.print("to node {hop.node}, or else {color}")  // to node 1, or else blue
+  }
+}
+```
+
+A packet starts with no color, and takes primary hops. If one is blocked, because its edge or its next node has failed, the router marks the packet with its repair's color. From there on, every router sends it by that color's hop, even back through nodes that it has seen. A router drops it if there's no repair, or if its color is blocked. It never switches twice.
+
+That gets a packet past any single failure, if its node still has a way to the root. **Nothing is promised for two failures at once.**
+
 If each router computes the trees for itself, they have to share the node count, the nodes' numbers, the root, and which edges there are at what costs. Each may list the edges in any order, and with either end first. Every list gets the trees of its *sorted form*, which has the lower node first in each edge, and is ordered by lower node, then higher node, then cost. Earlier versions didn't sort, so a router that still runs one has to be given that form.
 
 An edge's number is always its place in your own list, which `trees.edges` gives back unchanged. So it needn't mean the same edge to another router. Edges that are alike in ends and cost can only be told apart by their order, which the sorted form keeps. Routers that list those differently still send packets through the same nodes, but can disagree on which of them a color takes, and so on which color survives when one fails.
 
+## Calls
 | Call | What it returns |
 |-|-|
 | `Trees.new(node_count, edges, root)` | Both trees. It fails if the root or an edge's end isn't a node, or there are more than 2^30 nodes or edges. |
@@ -44,16 +74,23 @@ An edge's number is always its place in your own list, which `trees.edges` gives
 | `survives(node, color, failure)` | Whether that color still reaches the root. |
 | `survivors(node, failure)` | `:both`, `:only(color)` or `:neither`. |
 | `detour(node, failure)` | The cheaper color that survives, its length, and how much more it costs than `shortest_cost`. It's none if the node is cut off. |
+| `primary_hop(node)` | The first hop of the cheapest path. Ties go to the fewest hops, then the lowest next node, then the earliest edge in your list. The root and unconnected nodes have none. |
+| `primary_path(node)`, `primary_length(node)` | Every primary hop to the root, and that path's length, as for a color. |
+| `repair(node)` | The `color` to switch to when the primary hop stops working, what it `guards`, its `length` and its `extra_cost`. It guards the `:node` if a color avoids that hop's next node, or else the `:edge` alone if one avoids that. Of two that would do, it's the cheaper, or red on a tie. It's none if neither would, or there's no primary hop. |
+| `trip(start, failure)` | What happens to a packet: the `hops` that it took, their `length`, the node and color of its `switch` if it made one, and its `outcome`, which is `:arrived(extra_cost)` or `:dropped(node)`. From the failed node or an unconnected one, it's dropped at once. |
+| `impact(failure)` | How many nodes are `rerouted`, since their trips switch and arrive, and the `greatest_extra_cost` among them, or 0. Also how many are `cut_off`, since their trips are dropped, apart from the failed node and those that were never connected. |
 
 A color is `:red` or `:blue`, and a failure is `:node(n)` or `:edge(e)`. Edges are undirected and cost 1 unless you say otherwise. They may be parallel, or join a node to itself. Asking about a node or an edge that doesn't exist panics, so test a number from outside first, with `has(:node(n))` or `has(:edge(e))`.
 
 ## How it works
 The edges are first put in sorted form (listing.stet). The network is then built up from ears, which are paths whose two ends touch the part that's already built (ears.stet). Each ear's nodes go into one order, between its ends. Red hops go down that order and blue hops go up. Ears are cut from the tree of shortest paths, cheapest first, and each node then takes its cheapest hop in each direction. That keeps most detours short, but there's no bound, and one can be many times as long as the best way around the failure.
 
-Building takes O(m log m) time for m edges, plus linear time in the nodes. For a million nodes, bench/main.stet measures about a second on a grid, and 6 on a random network of three million edges, in 0.6 GB. Even a node with no edges takes about 100 bytes, so put a limit of your own on a node count from outside. Every call after building takes constant time, apart from `path`.
+Primary hops come from a breadth-first search over the hops that are on cheapest paths (primary.stet). An impact adds up the parts of that tree that hang from the blocked hops (impacts.stet).
+
+Building takes O(m log m) time for m edges, plus linear time in the nodes. For a million nodes, bench/main.stet measures about a second on a grid, and 6 on a random network of three million edges, in 0.6 GB. Even a node with no edges takes about 100 bytes, so put a limit of your own on a node count from outside. After building, `path`, `primary_path` and `trip` take time in proportion to their hops, and every other call takes constant time.
 
 ## What's proved
-These hold for every network, up to the limit of 2^30 nodes and edges. The claims are in redblue.stet, rules.stet and proved.stet.
+These hold for every network, up to the limit of 2^30 nodes and edges. The claims are in redblue.stet, rules.stet, traffic_rules.stet and proved.stet.
 - `Trees.new` always ends, and never panics. It fails only for the reasons in the table, and reports the size first, then the root, and then the first bad edge.
 - Every other call in the table ends, and doesn't panic if its nodes and edges exist. `has` says exactly which do, and never panics.
 - Every node that has a path to the root gets both colors, and following either reaches the root, over real edges and without a loop.
@@ -64,13 +101,18 @@ These hold for every network, up to the limit of 2^30 nodes and edges. The claim
 - `shortest_cost` is the cost of a real path to the root, and no path costs less. A detour's `extra_cost` is its cost minus that, and is never negative.
 - The edges that you read back are those that you gave, and the edge numbers in hops, paths and failures are places in that list.
 - However two routers list the same network, they give each node the same next node in each color, over edges that are alike in ends and cost. So a packet that follows one color from router to router reaches the root without a loop.
+- Primary hops lead to the root without a loop, at the cheapest cost, and `primary_length` is that path's. No other path is cheaper, or wins a tie by the rule in the table. However two routers list the network, they give a node the same next node, over edges that are alike in ends and cost.
+- A repair is the `detour` around the primary hop's next node, which avoids its edge too, or else the detour around that edge.
+- A trip follows primary hops and then the repair, as "In a router" says. Its hops are real and never touch the failure, and its length and outcome are those of its hops.
+- After any single failure, a packet from any node that's still connected arrives, without touching the failure. That's also so if each router takes its primary hop, repair and colors from its own list, whichever of several alike edges it takes to be the one that failed.
+- An impact is exactly what the trips from all the nodes add up to.
 
 The proofs take Stet's own libraries at their word, such as its heap and the graph package's lists of edges. They're about routers that all run this version. They say nothing about time, or about running out of memory.
 
 `Trees.new` also checks its answer on every call (soundness.stet). That check is proved to pass, and stays for the sake of builds that skip the proofs.
 
 ## What's only tested
-- That building takes O(m log m) time, and the other calls constant time. test/growth.sh counts the work on seven shapes of network, at two sizes each, and test/large.stet runs networks of a million nodes.
+- That building takes O(m log m) time, and how long the other calls take. test/growth.sh counts the work on seven shapes of network, at two sizes each, and test/large.stet runs networks of a million nodes.
 - Which trees you get, of the many that would keep the rules. tests/agreement.tests pins them for grids, wheels and other networks with many ties, so that a change can't make two versions disagree unnoticed. tests/listing.tests checks that a list gets the same hops and detours as its sorted form, even where edges are alike.
 - That detours are short, on grids and a wheel.
 - The wording of a `Problem`.
