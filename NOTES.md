@@ -1,7 +1,7 @@
 # Notes
 
 ## Open questions about the spec
-None.
+**Which way may a list of primary hops cross an edge that costs 0?** By the ticket's words, a hop is in a node's list if its edge's cost, plus its next node's cheapest cost, is the node's own. But then both ends of an edge that costs 0 would list each other, a self-loop that costs 0 would list its own node, and a packet could go around forever. That breaks rules 11 and 12, so they win. Such an edge is only listed by the end whose primary path has more hops, or by the higher node if those tie, and such a self-loop is never listed. Every hop that's left out would close a loop, and no other edge is affected. Is that the direction you want?
 
 ## Rules that must always hold
 1. Every node that's connected to the root has a red and a blue next hop, and following either color takes it to the root, over real edges and without a loop.
@@ -14,9 +14,12 @@ None.
 8. However each router lists the same network, a packet that follows one color from router to router reaches the root without a loop.
 9. Every list gets the trees of its sorted form, and a list in sorted form gets the same answers in every version of the package.
 10. Every edge number that goes in or comes out is the caller's own.
-11. After any single failure, a packet from any node that's still connected arrives, without touching the failure. That's so even if each router takes its primary hop, repair and colors from its own listing of the network.
-12. Primary hops lead to the root without a loop, at the cheapest cost.
+11. After any single failure, a packet from any node that's still connected arrives, without touching the failure. That's so even if each router takes its primary hop, repair and colors from its own listing of the network, and whichever hop it picks from its list of primary hops.
+12. Primary hops lead to the root without a loop, at the cheapest cost, whichever one each node picks from its list.
 13. An impact is exactly what the trips from all the nodes add up to.
+14. Every hop in a node's list of primary hops is over a real edge, and begins a cheapest path to the root.
+15. The first hop in that list is the node's `primary_hop`, which primary paths, repairs, trips and impacts go by.
+16. However two routers list the network, a node's list has the same next nodes, in the same order.
 
 ## Other rules
 - A detour is the whole way from a node to the root on a color that survives. Neither color has to be a shortest path, so `extra_cost` can be above 0 for a failure that's on none of the node's paths.
