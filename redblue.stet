@@ -23,6 +23,7 @@ import ./network {
 import ./primary { is_primary, no_way_wins_a_tie, primary_tree, wins_tie }
 import ./repairs { Routes }
 import ./seats { Seat }
+import ./sharing { HopLists }
 import ./shortcuts { take_shortcuts }
 import ./shortest { is_attached, no_way_is_cheaper, route_reaches_root, shortest_tree }
 import ./soundness { Plan, color_tree, is_sound }
@@ -69,6 +70,7 @@ pub type Trees {
   red: Tree,
   blue: Tree,
   primary: Tree,
+  hop_lists: HopLists,
   node_impacts: List<Impact>,
   seats: ProofOnly<List<Seat?>>,
   sorted: ProofOnly<SortedForm>,
@@ -133,6 +135,7 @@ pub fn Trees.new(node_count: Int, edges: [Edge], root: Int) -> Trees fails Probl
   red = color_tree(edges, proof_only(root), seats, :red)
   blue = color_tree(edges, proof_only(root), seats, :blue)
   by_node = node_impacts(Routes { edges, root, primary, red, blue })
+  hop_lists = HopLists.new(primary, edges)
   Trees {
     node_count,
     root,
@@ -140,6 +143,7 @@ pub fn Trees.new(node_count: Int, edges: [Edge], root: Int) -> Trees fails Probl
     red,
     blue,
     primary,
+    hop_lists,
     node_impacts: by_node,
     seats: proof_only(seats),
     sorted: proof_only(sorted),
@@ -232,7 +236,22 @@ pub fn Trees.primary_hop(self, node: Size) -> Hop? {
   @primary.next[node]
 }
 
-// All the primary hops from the node to the root. Returns none for a node that isn't connected.
+// Every hop that begins a cheapest path, for a router to share its traffic among. They're in the
+// order that ties are broken, so the first is `primary_hop`, which all the other calls go by. The
+// list is empty for the root, and for a node that isn't connected.
+//
+// So that no packet can loop, an edge that costs 0 is only listed by the end whose primary path has
+// more hops, or by the higher node if those tie. A self-loop is never listed.
+pub fn Trees.primary_hops(self, node: Size) -> List<Hop> {
+  require node < @node_count
+  claim never panics
+  claim terminates
+
+  @hop_lists.at(node)
+}
+
+// The path that each node's `primary_hop` makes from this node to the root. Returns none for a node
+// that isn't connected.
 pub fn Trees.primary_path(self, node: Size) -> List<Hop>? {
   require node < @node_count
   claim never panics

@@ -3,7 +3,7 @@
 import redblue { Edge, Trees }
 
 // Each edge is its two ends and its cost.
-fn trees_of(node_count: Size, edges: [(Int, Int, u32)]) -> Trees {
+pub fn trees_of(node_count: Size, edges: [(Int, Int, u32)]) -> Trees {
   Trees.new(node_count, edges.map(((a, b, cost)) => Edge { a, b, cost }), root: 0)
 }
 

@@ -81,6 +81,39 @@ fn Network.rank_of(self, path: [Hop]) -> (Int, Int, List<(Int, Int)>) {
   (@length_of(path).cost, path.size, path.map(hop => (Int(hop.node), Int(hop.edge))))
 }
 
+// Every hop whose cost and its next node's add up to this node's, in the order of a tie. Where that
+// would let a packet loop, over an edge that costs 0, NOTES.md says which hop is left out.
+fn Network.primary_hops_of(self, node: Size, paths: [List<Hop>?]) -> List<Hop> {
+  own = paths[node] else return []
+  if node == @root { return [] }
+  var ranked = List<(Int, Int, Int)>()
+  for index, edge in @edges {
+    if edge.a != node and edge.b != node { continue }
+    next = edge.a + edge.b - node
+    rest = paths[next] else continue
+    if edge.cost + @length_of(rest).cost != @length_of(own).cost { continue }
+    if edge.cost == 0 and (rest.size > own.size or (rest.size == own.size and next >= node)) {
+      continue
+    }
+
+    ranked.push((rest.size, next, index))
+  }
+
+  ranked.sorted().map(((_, next, edge)) => Hop { node: next, edge })
+}
+
+// Takes away each node whose listed hops all lead to nodes that are gone. A loop would stay.
+fn expect_no_loop(trees: Trees) {
+  var is_gone = List.filled(trees.node_count, false)
+  for _ in 0..trees.node_count {
+    for node in 0..trees.node_count {
+      is_gone[node] = trees.primary_hops(node).all(hop => is_gone[hop.node])
+    }
+  }
+
+  expect not is_gone.has(false)
+}
+
 fn uses_part(from: Size, path: [Hop], part: Failure) -> Bool {
   part == :node(from) or path.any(hop => part == :node(hop.node) or part == :edge(hop.edge))
 }
@@ -168,8 +201,12 @@ pub fn Network.expect_rules(self) {
   distances = @distances(none)
   paths = List.filled_by(@node_count, node => Color.all.map(color => @follow(trees, node, color)))
   for node, distance in distances { @expect_paths(trees, node, paths[node], distance) }
-  for node, path in @primary_paths() {
+  primary_paths = @primary_paths()
+  expect_no_loop(trees)
+  for node, path in primary_paths {
     @expect_primary_path(trees, node, path)
+    expect trees.primary_hops(node) == @primary_hops_of(node, primary_paths)
+    expect trees.primary_hops(node).first() == trees.primary_hop(node)
     expect trees.repair(node) == @repair_of(node, path, paths[node])
   }
 

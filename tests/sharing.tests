@@ -1,0 +1,70 @@
+import redblue { Impact, Switch, Hop, Trees }
+import ./cases { trees_of }
+import ./shapes { grid }
+
+// Each hop in the node's list, as a node and an edge.
+fn list_of(trees: Trees, node: Size) -> List<(Int, Int)> {
+  trees.primary_hops(node).map(hop => (Int(hop.node), Int(hop.edge)))
+}
+
+fn lists_of(trees: Trees) -> List<List<(Int, Int)>> {
+  List.filled_by(trees.node_count, node => list_of(trees, node))
+}
+
+fn even_square() -> Trees { trees_of(4, [(0, 1, 1), (0, 2, 1), (1, 3, 1), (2, 3, 1)]) }
+
+test "the far corner of a square has two primary hops, and the root has none" {
+  expect lists_of(even_square()) == [[], [(0, 0)], [(0, 1)], [(1, 2), (2, 3)]]
+}
+
+test "trips and impacts still go by the first hop in a list" {
+  trees = even_square()
+  expect trees.impact(:edge(3)) == Impact { rerouted: 0, cut_off: 0, greatest_extra_cost: 0 }
+  trip = trees.trip(3, :edge(2))
+  expect trip.switch == Switch { node: 3, color: :red }
+  expect trip.hops == [Hop { node: 2, edge: 3 }, Hop { node: 0, edge: 1 }]
+}
+
+test "the ways with the fewest hops come first" {
+  trees = trees_of(5, [(0, 1, 1), (1, 2, 1), (2, 4, 1), (0, 4, 3), (0, 3, 2), (3, 4, 1)])
+  expect list_of(trees, 4) == [(0, 3), (3, 5), (2, 2)]
+  expect list_of(trees, 2) == [(1, 1)]
+}
+
+test "then the lowest next node, and a way that costs more isn't listed" {
+  trees = trees_of(4, [(2, 3, 2), (0, 2, 1), (1, 3, 1), (0, 1, 2), (0, 3, 4)])
+  expect list_of(trees, 3) == [(1, 2), (2, 0)]
+}
+
+test "parallel edges are separate hops, and a node that's cut off has none" {
+  trees = trees_of(3, [(1, 0, 5), (0, 1, 2), (1, 0, 2), (1, 1, 1)])
+  expect lists_of(trees) == [[], [(0, 1), (0, 2)], []]
+}
+
+test "sharing evenly puts half of a grid's traffic on each of the root's edges" {
+  trees = grid(8).trees()
+  var loads = List.filled(64, 1.0)
+  for node in reverse 1..64 {
+    hops = trees.primary_hops(node)
+    expect hops.size == if node < 8 or node % 8 == 0 { 1 } else { 2 }
+    for hop in hops { loads[hop.node] += loads[node] / F64(hops.size) }
+  }
+
+  // All that these two carry goes over their one hop, to the root.
+  expect loads[1] == 31.5 and loads[8] == 31.5
+}
+
+test "an edge that costs 0 is only listed by the end whose primary path has more hops" {
+  trees = trees_of(4, [(0, 2, 2), (0, 3, 1), (3, 1, 1), (1, 2, 0)])
+  expect lists_of(trees) == [[], [(2, 3), (3, 2)], [(0, 0)], [(0, 1)]]
+}
+
+test "or by the higher node, if those tie" {
+  trees = trees_of(3, [(0, 1, 1), (0, 2, 1), (1, 2, 0), (2, 1, 0)])
+  expect lists_of(trees) == [[], [(0, 0)], [(0, 1), (1, 2), (1, 3)]]
+}
+
+test "an edge that costs 0 isn't listed as a self-loop, by the root or by a node that's cut off" {
+  trees = trees_of(4, [(1, 1, 0), (0, 1, 0), (0, 0, 0), (2, 3, 0)])
+  expect lists_of(trees) == [[], [(0, 1)], [], []]
+}
