@@ -129,6 +129,26 @@ test "any list gets its sorted form's answers, under its own numbers" (
   }
 }
 
+fn next_nodes(trees: Trees, node: Size) -> List<Size> {
+  trees.primary_hops(node).map(hop => hop.node)
+}
+
+test "a grid's far corner lists the same next nodes, however its edges are shuffled" {
+  var rng = random.new(each(0..20))
+  expect next_nodes(grid(8).router(edit rng).trees, 63) == [55, 62]
+}
+
+test "any two routers give a node the same next nodes, in the same order" (
+  ends: FewEdges,
+  root: FewNodes,
+  seed: u32,
+) {
+  var rng = random.new(seed)
+  network = small_network(ends, root)
+  (one, other) = (network.trees(), network.router(edit rng).trees)
+  for node in 0..network.node_count { expect next_nodes(one, node) == next_nodes(other, node) }
+}
+
 // Whether the hop, which has this router's edge number, leads into the network's failure.
 fn Router.is_blocked(self, hop: Hop, failure: Failure) -> Bool {
   failure == :node(hop.node) or failure == :edge(@links[hop.edge])
@@ -153,6 +173,20 @@ fn arrives(routers: [Router], start: Size, failure: Failure) -> Bool {
   panic("the packet is in a loop")
 }
 
+// The same, but it tries every pick that the routers could make from their lists of primary hops.
+// `passed` has the nodes that the packet has already left.
+fn always_arrives(routers: [Router], at: Size, failure: Failure, passed: [Size]) -> Bool {
+  if passed.has(at) { panic("the packet is in a loop") }
+  router = routers[at]
+  hops = router.trees.primary_hops(at)
+  first = hops.first() else return at == router.trees.root
+  hops.all(pick => {
+    hop = if router.is_blocked(pick, failure) { first } else { pick }
+    if router.is_blocked(hop, failure) { return arrives(routers, at, failure) }
+    always_arrives(routers, hop.node, failure, passed + [at])
+  })
+}
+
 // Sends a packet from each working node after each failure, and returns how many were lost.
 fn Network.expect_repairs(self, edit rng: random.Rng) -> Size {
   var routers = List<Router>(), lost: Size = 0
@@ -168,6 +202,17 @@ fn Network.expect_repairs(self, edit rng: random.Rng) -> Size {
   }
 
   lost
+}
+
+fn Network.expect_sharing(self, edit rng: random.Rng) {
+  var routers = List<Router>()
+  for _ in 0..@node_count { routers.push(@router(edit rng)) }
+  for failure in @failures() {
+    for start, distance_left in @distances(failure) {
+      if failure == :node(start) { continue }
+      expect always_arrives(routers, start, failure, []) == (distance_left is not none)
+    }
+  }
 }
 
 test "every packet gets around any failure in a grid whose routers each have their own list" {
@@ -188,4 +233,21 @@ test "a packet that has a way left arrives, however each router lists the networ
 ) {
   var rng = random.new(seed)
   _ = small_network(ends, root).expect_repairs(edit rng)
+}
+
+test "so does one that's shared among primary hops, whichever the routers pick" (
+  ends: FewEdges,
+  root: FewNodes,
+  seed: u32,
+) {
+  var rng = random.new(seed)
+  small_network(ends, root).expect_sharing(edit rng)
+}
+
+test "shared packets get around any failure in a grid, even if its edges cost 0" {
+  var rng = random.new(1)
+  cost: u32 = each(0, 1)
+  Network { ..grid(5), edges: grid(5).edges.map(edge => Edge { ..edge, cost }) }.expect_sharing(
+    edit rng
+  )
 }

@@ -17,6 +17,16 @@ test "the far corner of a square has two primary hops, and the root has none" {
   expect lists_of(even_square()) == [[], [(0, 0)], [(0, 1)], [(1, 2), (2, 3)]]
 }
 
+test "a packet whose pick is blocked takes the first hop in the list, and needs no color" {
+  trees = even_square()
+  [first, pick] = trees.primary_hops(3) else panic("node 3 should have two hops")
+  expect pick.edge == 3
+  expect [first] + trees.primary_hops(first.node)
+    == [Hop { node: 1, edge: 2 }, Hop { node: 0, edge: 0 }]
+  trip = trees.trip(3, :edge(3))
+  expect trip.hops == [first] + trees.primary_hops(first.node) and trip.switch is none
+}
+
 test "trips and impacts still go by the first hop in a list" {
   trees = even_square()
   expect trees.impact(:edge(3)) == Impact { rerouted: 0, cut_off: 0, greatest_extra_cost: 0 }
