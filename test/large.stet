@@ -46,4 +46,18 @@ fn main() {
     confirm(fan.repair(node)?.guards == :edge, "a fan's repair")
     confirm(fan.impact(:node(0)).cut_off == last, "a fan's impact")
   }
+
+  // The last node can reach the root through any of the others.
+  spindle = Trees.new(
+    node_count,
+    List.filled_by(last - 1, node => Edge { a: last, b: last - 1 - node })
+      + List.filled_by(last - 1, node => Edge { a: node + 1, b: 0 }),
+    root: 0,
+  )
+  hops = spindle.primary_hops(last)
+  confirm(hops.size == last - 1, "a spindle's long list")
+  for at, hop in hops {
+    confirm(hop.node == at + 1 and hop.edge == last - 2 - at, "the order of a spindle's long list")
+    confirm(spindle.primary_hops(hop.node).size == 1, "a spindle's short lists")
+  }
 }

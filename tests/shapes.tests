@@ -61,6 +61,16 @@ pub fn windmill(blades: Size) -> Network {
   network_of(2 * blades + 1, pairs)
 }
 
+// Each node from 2 on has one edge to the root and one to node 1, which can use any of them.
+pub fn spindle(ways: Size) -> Network {
+  var pairs = List<(Int, Int)>()
+  for node in reverse 2..ways + 2 { pairs.extend([(node, 0), (node, 1)]) }
+  network_of(ways + 2, pairs)
+}
+
+// The hub has many edges, but just one primary hop.
+pub fn wheel_from_its_rim(spokes: Size) -> Network { Network { ..wheel(spokes), root: 1 } }
+
 // Builds the trees, and makes each call that should take constant time, once for every node.
 pub fn use_every_node(network: Network) -> Size {
   trees = network.trees()
@@ -74,7 +84,10 @@ pub fn use_every_node(network: Network) -> Size {
     _ = (trees.primary_hop(node), trees.primary_length(node), trees.repair(node))
     _ = (trees.impact(:node(0)), trees.impact(:node(node)), trees.impact(:edge(0)))
 
-    // These have few hops, however large the network is. Node 1 is next to the root in each shape.
+    // All the lists together have no more hops than there are edges, and node 0's is always short.
+    _ = (trees.primary_hops(node), trees.primary_hops(0))
+
+    // These have few hops, however large the network is. Node 1 is near the root in each shape.
     _ = (trees.primary_path(1), trees.trip(1, :node(node)))
     if trees.primary_hop(node) is some(hop) and trees.repair(node) is none {
       _ = trees.trip(node, :edge(hop.edge))

@@ -1,6 +1,6 @@
 import redblue { Impact, Switch, Hop, Trees }
 import ./cases { trees_of }
-import ./shapes { grid }
+import ./shapes { grid, spindle }
 
 // Each hop in the node's list, as a node and an edge.
 fn list_of(trees: Trees, node: Size) -> List<(Int, Int)> {
@@ -62,6 +62,12 @@ test "sharing evenly puts half of a grid's traffic on each of the root's edges" 
 
   // All that these two carry goes over their one hop, to the root.
   expect loads[1] == 31.5 and loads[8] == 31.5
+}
+
+test "a node can have a hundred thousand primary hops" {
+  trees = spindle(100_000).trees()
+  expect trees.primary_hops(1).map(hop => hop.node) == List<Size>.filled_by(100_000, at => at + 2)
+  for node in 2..100_002 { expect trees.primary_hops(node).map(hop => hop.node) == [0] }
 }
 
 test "an edge that costs 0 is only listed by the end whose primary path has more hops" {
