@@ -33,6 +33,7 @@ pub fn ask_about_any_numbers(
   _ = (trees.survives(node, color, failure), trees.survivors(node, failure))
   _ = trees.detour(node, failure)
   _ = (trees.primary_hop(node), trees.primary_path(node), trees.primary_length(node))
+  _ = trees.primary_hops(node)
   _ = (trees.repair(node), trees.trip(node, failure), trees.impact(failure))
   true
 }

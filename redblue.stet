@@ -8,7 +8,7 @@
 
 pub module
 
-part rules, traffic_rules, proofs/routers, proofs/traffic_rules
+part rules, traffic_rules, sharing_rules, proofs/routers, proofs/traffic_rules
 
 import ./ears { seat_nodes }
 import ./impacts {
@@ -23,7 +23,7 @@ import ./network {
 import ./primary { is_primary, no_way_wins_a_tie, primary_tree, wins_tie }
 import ./repairs { Routes }
 import ./seats { Seat }
-import ./sharing { HopLists }
+import ./sharing { HopLists, belongs, is_list_of }
 import ./shortcuts { take_shortcuts }
 import ./shortest { is_attached, no_way_is_cheaper, route_reaches_root, shortest_tree }
 import ./soundness { Plan, color_tree, is_sound }
@@ -78,6 +78,7 @@ pub type Trees {
   claim come_from_sorted_form(@node_count, @edges, @root, @sorted, @seats)
   claim @seats.size == @node_count <= max_count and @plan().is_checked()
   claim @primary.next.size == @node_count and is_primary(@primary, @edges, @root)
+  claim @hop_lists.node_count() == @node_count and @hop_lists.are_for(@primary, @edges)
   claim adds_costs(@edges, @red.next, @red.lengths)
     and adds_costs(@edges, @blue.next, @blue.lengths)
   claim @node_impacts.size == @node_count
