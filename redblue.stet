@@ -8,7 +8,7 @@
 
 pub module
 
-part rules, traffic_rules, sharing_rules, proofs/routers, proofs/traffic_rules
+part rules, traffic_rules, sharing_rules, proofs/routers, proofs/sharing_rules, proofs/traffic_rules
 
 import ./ears { seat_nodes }
 import ./impacts {
@@ -23,7 +23,7 @@ import ./network {
 import ./primary { is_primary, no_way_wins_a_tie, primary_tree, wins_tie }
 import ./repairs { Routes }
 import ./seats { Seat }
-import ./sharing { HopLists, belongs, is_list_of }
+import ./sharing { HopLists, belongs, goes_before, is_list_of }
 import ./shortcuts { take_shortcuts }
 import ./shortest { is_attached, no_way_is_cheaper, route_reaches_root, shortest_tree }
 import ./soundness { Plan, color_tree, is_sound }

@@ -69,3 +69,15 @@ pub proof fn a_listed_hop_begins_a_cheapest_path(trees: Trees, node: Size, hop: 
   a_list_has_every_cheapest_hop(trees, node, hop)
   primary_hops_reach_the_root(trees, hop.node)
 }
+
+// The remaining rules are about routers that each build their own trees, from their own lists.
+
+// They give a node the same next nodes, in the same order.
+pub proof fn routers_agree_on_lists(one: Trees, other: Trees, node: Size) {
+  require are_of_same_network(one, other), node < one.node_count
+  claim one.primary_hops(node).map(hop => hop.node) == other.primary_hops(node).map(hop => hop.node)
+
+  sharing.lists_are_right(one.hop_lists, one.primary, one.edges, node)
+  sharing.lists_are_right(other.hop_lists, other.primary, other.edges, node)
+  lists_are_twins(one, other, node, one.primary_hops(node), other.primary_hops(node))
+}
