@@ -18,7 +18,7 @@ import ./links { links_of }
 import ./listing { SortedForm, are_renumbered, is_relisting, is_sorted_form, renumber, sorted_form }
 import ./network {
   cost_of, crosses, ends_and_cost, have_same_edges, is_blocked, is_loop_free, last_node, leads,
-  max_count, runs_into, until_blocked,
+  max_count, runs_into, until_blocked, visits,
 }
 import ./primary { is_primary, no_way_wins_a_tie, primary_tree, wins_tie }
 import ./repairs { Routes }

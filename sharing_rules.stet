@@ -70,6 +70,38 @@ pub proof fn a_listed_hop_begins_a_cheapest_path(trees: Trees, node: Size, hop: 
   primary_hops_reach_the_root(trees, hop.node)
 }
 
+// The harm to rule out: picks that send a packet around a loop, strand it, or cost more than they
+// had to. `picks` is as far as it has gone, and it can only run out of hops at the root.
+pub proof fn any_picks_lead_to_the_root(trees: Trees, node: Size, picks: [Hop]) {
+  require node < trees.node_count, trees.is_connected(node), are_picked(trees, node, picks)
+
+  spec end = last_node(node, picks)
+  claim leads(trees.edges, node, picks, end), is_loop_free(node, picks)
+  claim end < trees.node_count and trees.primary_hops(end).is_empty() == (end == trees.root)
+  claim trees.shortest_cost(end) is some(rest)
+    and trees.shortest_cost(node) == cost_of(trees.edges, picks) + rest
+
+  decreases picks.size
+
+  a_list_starts_with_the_primary_hop(trees, node)
+  primary_paths_follow_primary_hops(trees, node)
+  if picks.first() is some(hop) {
+    a_list_has_every_cheapest_hop(trees, node, hop)
+    any_picks_lead_to_the_root(trees, hop.node, picks[1..])
+    listed_hop_leads_nearer(trees, node, hop)
+    picks_never_go_back(trees, hop.node, picks[1..], node)
+    prove last_node(hop.node, picks[1..]) == end
+  }
+}
+
+// Whether each of these hops is in the list of the node that it leaves.
+pub spec fn are_picked(trees: Trees, from: Size, picks: [Hop]) -> Bool {
+  hop = picks.first() else return true
+  from < trees.node_count
+    and trees.primary_hops(from).has(hop)
+    and are_picked(trees, hop.node, picks[1..])
+}
+
 // The remaining rules are about routers that each build their own trees, from their own lists.
 
 // They give a node the same next nodes, in the same order.
@@ -80,4 +112,50 @@ pub proof fn routers_agree_on_lists(one: Trees, other: Trees, node: Size) {
   sharing.lists_are_right(one.hop_lists, one.primary, one.edges, node)
   sharing.lists_are_right(other.hop_lists, other.primary, other.edges, node)
   lists_are_twins(one, other, node, one.primary_hops(node), other.primary_hops(node))
+}
+
+// The harm to rule out: picks that lose a packet, though its node still has a way to the root.
+// `failures` has each router's own number for the failure.
+pub proof fn routers_deliver_whatever_they_pick(
+  trees: Trees,
+  failure: Failure,
+  routers: [Trees],
+  failures: [Failure],
+  start: Size,
+  way: [Hop],
+) {
+  require have_same_failure(trees, failure, routers, failures), start < trees.node_count
+  require leads(trees.edges, start, way, trees.root), not runs_into(start, way, failure)
+  claim is_always_delivered(routers, failures, start, 2 * trees.node_count)
+
+  a_connected_node_has_a_working_color(trees, start, failure, way)
+  routers_agree_on_who_is_spared(trees, failure, routers[start], failures[start], start)
+  picks_deliver(trees, failure, routers, failures, start, 2 * trees.node_count)
+}
+
+// Whether a packet with no color gets to the root within this many hops and without touching the
+// failure, whichever hop each router picks from its list. If a pick is blocked, the router takes
+// the first hop, and if that's blocked too, the packet switches as `is_delivered` says.
+pub spec fn is_always_delivered(
+  routers: [Trees],
+  failures: [Failure],
+  at: Size,
+  hops_left: Int,
+) -> Bool {
+  decreases max(hops_left, 0)
+
+  if at >= routers.size or at >= failures.size or at >= routers[at].node_count { return false }
+  (router, failure) = (routers[at], failures[at])
+  if failure == :node(at) { return false }
+  if at == router.root { return true }
+  if hops_left <= 0 { return false }
+  first = router.primary_hops(at).first() else return false
+  every pick in router.primary_hops(at) {
+    hop = if is_blocked(pick, failure) { first } else { pick }
+    if is_blocked(hop, failure) {
+      is_delivered(routers, failures, at, none, hops_left)
+    } else {
+      is_always_delivered(routers, failures, hop.node, hops_left - 1)
+    }
+  }
 }

@@ -1,6 +1,30 @@
 // The lemmas behind sharing_rules.stet.
 part of redblue
 
+spec fn nearness(trees: Trees, node: Int) -> (Int, Int, Int) {
+  (trees.primary.lengths.get(node)?.cost else 0, trees.primary.depth(node), node)
+}
+
+proof fn listed_hop_leads_nearer(trees: Trees, node: Size, hop: Hop) {
+  require node < trees.node_count, trees.primary_hops(node).has(hop)
+  claim hop.node < trees.node_count, crosses(trees.edges, node, hop)
+  claim nearness(trees, hop.node) < nearness(trees, node)
+
+  sharing.lists_are_right(trees.hop_lists, trees.primary, trees.edges, node)
+  prove belongs(trees.primary, trees.edges, node, hop)
+}
+
+proof fn picks_never_go_back(trees: Trees, from: Size, picks: [Hop], earlier: Size) {
+  require are_picked(trees, from, picks), nearness(trees, from) < nearness(trees, earlier)
+  claim not visits(from, picks, earlier)
+  decreases picks.size
+
+  if picks.first() is some(hop) {
+    listed_hop_leads_nearer(trees, from, hop)
+    picks_never_go_back(trees, hop.node, picks[1..], earlier)
+  }
+}
+
 spec fn twin_hop(one: Trees, other: Trees, hop: Hop) -> Hop {
   Hop { node: hop.node, edge: twin(one, other, hop.edge) }
 }
@@ -77,4 +101,84 @@ proof fn lists_are_twins(one: Trees, other: Trees, node: Size, hops: [Hop], othe
   }
 
   same_members_sorted(twins, other_hops, (hop, later) => goes_before(other.primary, hop, later))
+}
+
+// How many nodes numbered below `end` are nearer the root than this one. Each pick makes that
+// fewer.
+spec fn count_nearer(trees: Trees, node: Int, end: Int) -> Int {
+  claim 0 <= result <= max(end, 0)
+  decreases max(end, 0)
+
+  if end <= 0 { return 0 }
+  count_nearer(trees, node, end - 1) + Int(nearness(trees, end - 1) < nearness(trees, node))
+}
+
+proof fn fewer_are_nearer(trees: Trees, near: Size, far: Size, end: Int) {
+  require nearness(trees, near) < nearness(trees, far)
+  claim count_nearer(trees, near, end) + Int(near < end) <= count_nearer(trees, far, end)
+  decreases max(end, 0)
+
+  if end > 0 { fewer_are_nearer(trees, near, far, end - 1) }
+}
+
+proof fn open_pick_gets_nearer(
+  trees: Trees,
+  failure: Failure,
+  routers: [Trees],
+  failures: [Failure],
+  at: Size,
+  hop: Hop,
+) {
+  require have_same_failure(trees, failure, routers, failures), at < routers.size
+  require routers[at].is_spared(at, failures[at])
+  require routers[at].primary_hops(at).has(hop), not is_blocked(hop, failures[at])
+  claim hop.node < routers.size and routers[hop.node].is_spared(hop.node, failures[hop.node])
+  claim count_nearer(trees, hop.node, trees.node_count) < count_nearer(trees, at, trees.node_count)
+
+  router = routers[at]
+  listed_hop_leads_nearer(router, at, hop)
+  primary_lengths_agree(trees, router, at)
+  primary_lengths_agree(trees, router, hop.node)
+  fewer_are_nearer(trees, hop.node, at, trees.node_count)
+  next_node_is_spared(router, at, hop, failures[at])
+  any_two_routers_agree(trees, failure, routers, failures, at, hop.node)
+  routers_agree_on_who_is_spared(
+    router,
+    failures[at],
+    routers[hop.node],
+    failures[hop.node],
+    hop.node,
+  )
+}
+
+proof fn picks_deliver(
+  trees: Trees,
+  failure: Failure,
+  routers: [Trees],
+  failures: [Failure],
+  at: Size,
+  hops_left: Int,
+) {
+  require have_same_failure(trees, failure, routers, failures), at < routers.size
+  require count_nearer(trees, at, trees.node_count) + trees.node_count <= hops_left
+  require routers[at].is_spared(at, failures[at])
+  claim is_always_delivered(routers, failures, at, hops_left)
+  decreases count_nearer(trees, at, trees.node_count)
+
+  router = routers[at]
+  prove failures[at] != :node(at)
+  a_list_starts_with_the_primary_hop(router, at)
+  primary_paths_follow_primary_hops(router, at)
+  prove every hop in router.primary_hops(at) {
+    if not is_blocked(hop, failures[at]) {
+      is_always_delivered(routers, failures, hop.node, hops_left - 1)
+    }
+  } by {
+    open_pick_gets_nearer(trees, failure, routers, failures, at, hop)
+    picks_deliver(trees, failure, routers, failures, hop.node, hops_left - 1)
+  }
+
+  if router.primary_hop(at) is some(first) and is_blocked(first, failures[at]) {
+    repair_delivers(trees, failure, routers, failures, at, first, hops_left)
+  }
 }

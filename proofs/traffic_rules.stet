@@ -59,7 +59,7 @@ proof fn way_avoids_failure(trees: Trees, node: Size, failure: Failure) {
 // A packet that's come from a node with a way to the root could go back, and take that.
 proof fn next_node_is_spared(trees: Trees, from: Size, hop: Hop, failure: Failure) {
   require from < trees.node_count, trees.has(failure), trees.is_spared(from, failure)
-  require trees.primary_hop(from) == hop, not is_blocked(hop, failure)
+  require crosses(trees.edges, from, hop), not is_blocked(hop, failure)
   claim hop.node < trees.node_count and trees.is_spared(hop.node, failure)
 
   way = way_of(trees, from, failure)
