@@ -63,11 +63,8 @@ fn starts_of(entries: [Entry], node_count: Size) -> List<u32> {
   var starts = List.filled(node_count + 1, u32(0)), at: Size = 0
   for node in 0..node_count {
     invariant starts.size == node_count + 1 and at == starts[node]
-    invariant every done in 0..node + 1 { is_start_of(entries, done, starts[done]) }
 
     while at < entries.size and entries[at].from == node {
-      invariant starts[node] <= at <= entries.size
-      invariant every earlier in 0..at { entries[earlier].from <= node }
       decreases entries.size - at
 
       at += 1

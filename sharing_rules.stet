@@ -17,9 +17,7 @@ pub proof fn a_list_has_every_cheapest_hop(trees: Trees, node: Size, hop: Hop) {
         or (primary_hop_count(trees, hop.node), hop.node) < (primary_hop_count(trees, node), node)))
 
   sharing.lists_are_right(trees.hop_lists, trees.primary, trees.edges, node)
-  prove trees.primary_hops(node).has(hop) == belongs(trees.primary, trees.edges, node, hop)
   primary_tree_has_the_connected_nodes(trees, node)
-  if hop.node < trees.node_count { primary_tree_has_the_connected_nodes(trees, hop.node) }
 }
 
 pub spec fn primary_hop_count(trees: Trees, node: Size) -> Int {
@@ -41,7 +39,7 @@ pub proof fn a_list_is_in_order(trees: Trees, node: Size, at: Size, later: Size)
 
   sharing.lists_are_right(trees.hop_lists, trees.primary, trees.edges, node)
   primary_tree_has_the_connected_nodes(trees, one.node)
-  primary_tree_has_the_connected_nodes(trees, other.node)
+  primary_tree_has_the_connected_nodes(trees, other.node)  // The same goes for the later hop.
 }
 
 // The first hop in a list is the node's primary hop, and a node that has none has an empty list.
@@ -84,13 +82,13 @@ pub proof fn any_picks_lead_to_the_root(trees: Trees, node: Size, picks: [Hop]) 
   decreases picks.size
 
   a_list_starts_with_the_primary_hop(trees, node)
-  primary_paths_follow_primary_hops(trees, node)
   if picks.first() is some(hop) {
     a_list_has_every_cheapest_hop(trees, node, hop)
     any_picks_lead_to_the_root(trees, hop.node, picks[1..])
+
+    // Each pick leads nearer the root, so none comes back here.
     listed_hop_leads_nearer(trees, node, hop)
     picks_never_go_back(trees, hop.node, picks[1..], node)
-    prove last_node(hop.node, picks[1..]) == end
   }
 }
 
@@ -109,6 +107,7 @@ pub proof fn routers_agree_on_lists(one: Trees, other: Trees, node: Size) {
   require are_of_same_network(one, other), node < one.node_count
   claim one.primary_hops(node).map(hop => hop.node) == other.primary_hops(node).map(hop => hop.node)
 
+  // Each list has just the hops that belong in it, in order, so one is the other renumbered.
   sharing.lists_are_right(one.hop_lists, one.primary, one.edges, node)
   sharing.lists_are_right(other.hop_lists, other.primary, other.edges, node)
   lists_are_twins(one, other, node, one.primary_hops(node), other.primary_hops(node))

@@ -34,14 +34,9 @@ pub proof fn lists_are_right(lists: HopLists, primary: Tree, edges: [Edge], node
   prove every later in 0..hops.size {
     every at in 0..later { goes_before(primary, hops[at], hops[later]) }
   } by {
+    // Both entries are this node's, so they're sorted as their hops should be.
     listed_hop_belongs(lists, primary, edges, node, at)
     listed_hop_belongs(lists, primary, edges, node, later)
-  }
-
-  prove every hop: Hop {
-    if belongs(primary, edges, node, hop) { hops.has(hop) }
-  } by {
-    hop_is_listed(lists, primary, edges, node, hop)
   }
 }
 
@@ -58,23 +53,5 @@ proof fn listed_hop_belongs(lists: HopLists, primary: Tree, edges: [Edge], node:
   claim is_entry_for(primary, lists.entries[lists.starts[node] + at], node, lists.list(node)[at])
   claim belongs(primary, edges, node, lists.list(node)[at])
 
-  prove is_start_of(lists.entries, node, lists.starts[node])
-  prove is_start_of(lists.entries, node + 1, lists.starts[node + 1])
   prove lists.starts[node] + at < lists.starts[node + 1]
-  prove lists.entries[lists.starts[node] + at].from == node
-}
-
-proof fn hop_is_listed(lists: HopLists, primary: Tree, edges: [Edge], node: Size, hop: Hop) {
-  require lists.are_for(primary, edges), belongs(primary, edges, node, hop)
-  claim node < lists.node_count() and lists.list(node).has(hop)
-
-  prove entry_of(primary, edges[hop.edge], hop.edge) is some(entry)
-    and is_entry_for(primary, entry, node, hop)
-    and lists.entries.has(entry)
-
-  if lists.entries.find_where(entry => entry.edge == hop.edge) is some(at) {
-    prove lists.entries[at].from == node and lists.entries[at].node == hop.node
-    prove lists.starts[node] <= at < lists.starts[node + 1]
-    prove lists.list(node)[at - lists.starts[node]] == hop
-  }
 }

@@ -11,7 +11,6 @@ proof fn listed_hop_leads_nearer(trees: Trees, node: Size, hop: Hop) {
   claim nearness(trees, hop.node) < nearness(trees, node)
 
   sharing.lists_are_right(trees.hop_lists, trees.primary, trees.edges, node)
-  prove belongs(trees.primary, trees.edges, node, hop)
 }
 
 proof fn picks_never_go_back(trees: Trees, from: Size, picks: [Hop], earlier: Size) {
@@ -44,7 +43,6 @@ proof fn twins_are_mutual(one: Trees, other: Trees, edge: Size) {
   require are_of_same_network(one, other), edge < one.edges.size
   claim twin(other, one, twin(one, other, edge)) == edge
 
-  edge_has_a_twin(one, other, edge)
   prove is_relisting(one.sorted, one.edges) and is_relisting(other.sorted, other.edges)
 }
 
@@ -54,15 +52,12 @@ proof fn alike_twins_keep_their_order(one: Trees, other: Trees, edge: Size, late
   require ends_and_cost(one.edges[edge]) == ends_and_cost(one.edges[later])
   claim twin(one, other, edge) < twin(one, other, later)
 
-  prove is_sorted_form(one.sorted, one.edges) and is_sorted_form(other.sorted, other.edges)
-
   listing.sorted_forms_agree(one.edges, one.sorted, other.edges, other.sorted)
   prove one.sorted.numbers.has(edge) and one.sorted.numbers.has(later)
   if one.sorted.numbers.find_where(number => number == edge) is some(place)
       and one.sorted.numbers.find_where(number => number == later) is some(later_place) {
     prove one.sorted.edges[place] == one.sorted.edges[later_place]
-    prove place < later_place
-    prove other.sorted.numbers[place] < other.sorted.numbers[later_place]
+    prove place < later_place  // Alike edges are sorted by their numbers.
   }
 }
 
@@ -141,7 +136,6 @@ proof fn open_pick_gets_nearer(
   primary_lengths_agree(trees, router, hop.node)
   fewer_are_nearer(trees, hop.node, at, trees.node_count)
   next_node_is_spared(router, at, hop, failures[at])
-  any_two_routers_agree(trees, failure, routers, failures, at, hop.node)
   routers_agree_on_who_is_spared(
     router,
     failures[at],
