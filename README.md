@@ -61,6 +61,35 @@ If each router computes the trees for itself, they have to share the node count,
 
 An edge's number is always its place in your own list, which `trees.edges` gives back unchanged. So it needn't mean the same edge to another router. Edges that are alike in ends and cost can only be told apart by their order, which the sorted form keeps. Routers that list those differently still send packets through the same nodes, but can disagree on which of them a color takes, and so on which color survives when one fails.
 
+## Sharing traffic
+Where several hops are equally cheap, `primary_hops` lists them all, and a router may send each packet that has no color by any of them. Picking by the flow's number keeps a flow's packets together:
+
+```stet
+import net/redblue { Edge, Hop, Trees }
+
+// The root and unconnected nodes have no hop to pick.
+fn pick(hops: [Hop], flow: Size) -> Hop? {
+  if hops.is_empty() { none } else { hops[flow % hops.size] }
+}
+
+fn main() {
+  // A square. This router is node 3, in the corner that's farthest from the root.
+  edges = [Edge { a: 0, b: 1 }, Edge { a: 0, b: 2 }, Edge { a: 1, b: 3 }, Edge { a: 2, b: 3 }]
+  hops = Trees.new(4, edges, root: 0).primary_hops(3)
+  for flow in 0..4 {
+    if pick(hops, flow) is some(hop) {
+      Console.print("flow {flow} goes to node {hop.node}")  // to nodes 1, 2, 1 and 2
+    }
+  }
+}
+```
+
+Routers that all pick by the same number make the same choices, which can leave edges idle farther on. To avoid that, hash the flow's number together with the router's own.
+
+If the picked hop is blocked, the router takes the first in the list, and only switches to its repair if that one is blocked too. The first hop is always `primary_hop`. **Primary paths, repairs, trips and impacts all go by each node's first primary hop,** so `trip` and `impact` don't count the traffic that's sent over the others.
+
+An edge that costs 0 is on a cheapest path in both directions. So that no packet can loop, it's only listed by the end whose primary path has more hops, or by the higher node if those tie. A self-loop is never listed.
+
 ## Calls
 | Call | What it returns |
 |-|-|
@@ -75,7 +104,8 @@ An edge's number is always its place in your own list, which `trees.edges` gives
 | `survivors(node, failure)` | `:both`, `:only(color)` or `:neither`. |
 | `detour(node, failure)` | The cheaper color that survives, its length, and how much more it costs than `shortest_cost`. It's none if the node is cut off. |
 | `primary_hop(node)` | The first hop of the cheapest path. Ties go to the fewest hops, then the lowest next node, then the earliest edge in your list. The root and unconnected nodes have none. |
-| `primary_path(node)`, `primary_length(node)` | Every primary hop to the root, and that path's length, as for a color. |
+| `primary_hops(node)` | Every hop whose edge's cost, plus its next node's `shortest_cost`, is the node's own, but only one way over an edge that costs 0. They're ordered by the fewest hops on the next node's primary path, then the lowest next node, then the earliest edge in your list. Parallel edges are separate hops. It's empty for the root and unconnected nodes. |
+| `primary_path(node)`, `primary_length(node)` | Each `primary_hop` on the way to the root, and that path's length, as for a color. |
 | `repair(node)` | The `color` to switch to when the primary hop stops working, what it `guards`, its `length` and its `extra_cost`. It guards the `:node` if a color avoids that hop's next node, or else the `:edge` alone if one avoids that. Of two that would do, it's the cheaper, or red on a tie. It's none if neither would, or there's no primary hop. |
 | `trip(start, failure)` | What happens to a packet: the `hops` that it took, their `length`, the node and color of its `switch` if it made one, and its `outcome`, which is `:arrived(extra_cost)` or `:dropped(node)`. From the failed node or an unconnected one, it's dropped at once. |
 | `impact(failure)` | How many nodes are `rerouted`, since their trips switch and arrive, and the `greatest_extra_cost` among them, or 0. Also how many are `cut_off`, since their trips are dropped, apart from the failed node and those that were never connected. |
@@ -85,12 +115,12 @@ A color is `:red` or `:blue`, and a failure is `:node(n)` or `:edge(e)`. Edges a
 ## How it works
 The edges are first put in sorted form (listing.stet). The network is then built up from ears, which are paths whose two ends touch the part that's already built (ears.stet). Each ear's nodes go into one order, between its ends. Red hops go down that order and blue hops go up. Ears are cut from the tree of shortest paths, cheapest first, and each node then takes its cheapest hop in each direction. That keeps most detours short, but there's no bound, and one can be many times as long as the best way around the failure.
 
-Primary hops come from a breadth-first search over the hops that are on cheapest paths (primary.stet). An impact adds up the parts of that tree that hang from the blocked hops (impacts.stet).
+Primary hops come from a breadth-first search over the hops that are on cheapest paths (primary.stet). Each edge is in at most one node's list of them, and one sort puts all the lists in order (sharing.stet). An impact adds up the parts of that tree that hang from the blocked hops (impacts.stet).
 
-Building takes O(m log m) time for m edges, plus linear time in the nodes. For a million nodes, bench/main.stet measures about a second on a grid, and 6 on a random network of three million edges, in 0.6 GB. Even a node with no edges takes about 100 bytes, so put a limit of your own on a node count from outside. After building, `path`, `primary_path` and `trip` take time in proportion to their hops, and every other call takes constant time.
+Building takes O(m log m) time for m edges, plus linear time in the nodes. For a million nodes, bench/main.stet measures about a second on a grid, and 6 on a random network of three million edges, in 0.6 GB. Even a node with no edges takes about 100 bytes, so put a limit of your own on a node count from outside. After building, `path`, `primary_path`, `primary_hops` and `trip` take time in proportion to their hops, and every other call takes constant time.
 
 ## What's proved
-These hold for every network, up to the limit of 2^30 nodes and edges. The claims are in redblue.stet, rules.stet, traffic_rules.stet and proved.stet.
+These hold for every network, up to the limit of 2^30 nodes and edges. The claims are in redblue.stet, rules.stet, traffic_rules.stet, sharing_rules.stet and proved.stet.
 - `Trees.new` always ends, and never panics. It fails only for the reasons in the table, and reports the size first, then the root, and then the first bad edge.
 - Every other call in the table ends, and doesn't panic if its nodes and edges exist. `has` says exactly which do, and never panics.
 - Every node that has a path to the root gets both colors, and following either reaches the root, over real edges and without a loop.
@@ -106,13 +136,15 @@ These hold for every network, up to the limit of 2^30 nodes and edges. The claim
 - A trip follows primary hops and then the repair, as "In a router" says. Its hops are real and never touch the failure, and its length and outcome are those of its hops.
 - After any single failure, a packet from any node that's still connected arrives, without touching the failure. That's also so if each router takes its primary hop, repair and colors from its own list, whichever of several alike edges it takes to be the one that failed.
 - An impact is exactly what the trips from all the nodes add up to.
+- `primary_hops` has just the hops that the table and "Sharing traffic" say, each once, and in that order. Each is over a real edge and begins a cheapest path to the root, and the first is `primary_hop`. However two routers list the network, they give a node the same next nodes, in the same order.
+- Whichever hops are picked from those lists, a packet reaches the root without a loop, at the cheapest cost. After any single failure, it still arrives without touching the failure if its node is still connected, even if each router has its own list of the edges.
 
 The proofs take Stet's own libraries at their word, such as its heap and the graph package's lists of edges. They're about routers that all run this version. They say nothing about time, or about running out of memory.
 
 `Trees.new` also checks its answer on every call (soundness.stet). That check is proved to pass, and stays for the sake of builds that skip the proofs.
 
 ## What's only tested
-- That building takes O(m log m) time, and how long the other calls take. test/growth.sh counts the work on seven shapes of network, at two sizes each, and test/large.stet runs networks of a million nodes.
+- That building takes O(m log m) time, and how long the other calls take. test/growth.sh counts the work on nine shapes of network, at two sizes each, and test/large.stet runs networks of a million nodes.
 - Which trees you get, of the many that would keep the rules. tests/agreement.tests pins them for grids, wheels and other networks with many ties, so that a change can't make two versions disagree unnoticed. tests/listing.tests checks that a list gets the same hops and detours as its sorted form, even where edges are alike.
 - That detours are short, on grids and a wheel.
 - The wording of a `Problem`.
