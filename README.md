@@ -120,28 +120,44 @@ Primary hops come from a breadth-first search over the hops that are on cheapest
 Building takes O(m log m) time for m edges, plus linear time in the nodes. For a million nodes, bench/main.stet measures about a second on a grid, and 6 on a random network of three million edges, in 0.6 GB. Even a node with no edges takes about 100 bytes, so put a limit of your own on a node count from outside. After building, `path`, `primary_path`, `primary_hops` and `trip` take time in proportion to their hops, and every other call takes constant time.
 
 ## What's proved
-These hold for every network, up to the limit of 2^30 nodes and edges. The claims are in redblue.stet, rules.stet, traffic_rules.stet, sharing_rules.stet and proved.stet.
+These hold for every network of up to 2^30 nodes and edges, with edge costs from 0 to 2^32 - 1. The claims are in redblue.stet, rules.stet, traffic_rules.stet, sharing_rules.stet and proved.stet.
+
+**Calls**
 - `Trees.new` always ends, and never panics. It fails only for the reasons in the table, and reports the size first, then the root, and then the first bad edge.
 - Every other call in the table ends, and doesn't panic if its nodes and edges exist. `has` says exactly which do, and never panics.
+- The edges that you read back are those that you gave, and the edge numbers in hops, paths and failures are places in that list.
+
+**Colors**
 - Every node that has a path to the root gets both colors, and following either reaches the root, over real edges and without a loop.
 - A node's red and blue paths share only nodes and edges that all its paths to the root must use.
-- After any single failure, every node that's still connected has a working color. `detour` returns the cheaper one, or red if they cost the same.
 - A color is said to survive exactly when its path avoids the failure.
-- The hops and cost that are reported for a color or a detour are those of its path.
-- `shortest_cost` is the cost of a real path to the root, and no path costs less. A detour's `extra_cost` is its cost minus that, and is never negative.
-- The edges that you read back are those that you gave, and the edge numbers in hops, paths and failures are places in that list.
-- However two routers list the same network, they give each node the same next node in each color, over edges that are alike in ends and cost. So a packet that follows one color from router to router reaches the root without a loop.
-- Primary hops lead to the root without a loop, at the cheapest cost, and `primary_length` is that path's. No other path is cheaper, or wins a tie by the rule in the table. However two routers list the network, they give a node the same next node, over edges that are alike in ends and cost.
-- A repair is the `detour` around the primary hop's next node, which avoids its edge too, or else the detour around that edge.
+- After any single failure, every node that's still connected has a working color. `detour` returns the cheaper one, or red if they cost the same.
+- The hops and cost that are reported for a color or a detour are those of its path. A detour's `extra_cost` is its cost minus `shortest_cost`, and is never negative.
+
+**Cheapest paths**
+- `shortest_cost` is the cost of a real path to the root, and no path costs less.
+- The primary path reaches the root at that cost, without a loop, and `primary_length` is its length. Ties are broken as the table says.
+- `primary_hops` has just the hops that the table and "Sharing traffic" describe, each once and in the table's order. Each is over a real edge and begins a cheapest path, and the first is `primary_hop`.
+- While nothing has failed, a packet reaches the root at the cheapest cost and without a loop, whichever of those hops each node picks.
+
+**Failures**
+- A repair is the `detour` around the primary hop's next node, which avoids that hop's edge too. If there's no such detour, it's the one around the edge alone.
 - A trip follows primary hops and then the repair, as "In a router" says. Its hops are real and never touch the failure, and its length and outcome are those of its hops.
-- After any single failure, a packet from any node that's still connected arrives, without touching the failure. That's also so if each router takes its primary hop, repair and colors from its own list, whichever of several alike edges it takes to be the one that failed.
+- After any single failure, a packet from any node that's still connected arrives, without touching the failure. That's so whichever of its `primary_hops` each node picks.
 - An impact is exactly what the trips from all the nodes add up to.
-- `primary_hops` has just the hops that the table and "Sharing traffic" say, each once, and in that order. Each is over a real edge and begins a cheapest path to the root, and the first is `primary_hop`. However two routers list the network, they give a node the same next nodes, in the same order.
-- Whichever hops are picked from those lists, a packet reaches the root without a loop, at the cheapest cost. After any single failure, it still arrives without touching the failure if its node is still connected, even if each router has its own list of the edges.
 
-The proofs take Stet's own libraries at their word, such as its heap and the graph package's lists of edges. They're about routers that all run this version. They say nothing about time, or about running out of memory.
+**Routers that each list the same network in their own way**
+- They give a node the same next node in each color, and for its primary hop, over edges that are alike in ends and cost. Its `primary_hops` have the same next nodes, in the same order.
+- A packet that follows one color from router to router reaches the root without a loop.
+- After any single failure, a packet from any node that's still connected arrives without touching the failure, whichever of its `primary_hops` each router picks. That's so even if they order alike edges differently.
 
-`Trees.new` also checks its answer on every call (soundness.stet). That check is proved to pass, and stays for the sake of builds that skip the proofs.
+**What the proofs leave out**
+- Your routers' own code. A packet is only proved to arrive if they all run this version, and forward it as "In a router" and "Sharing traffic" say. So when a picked hop is blocked, a router has to try its first hop before its repair, which may lead into the same failure.
+- What one router says of another's edges. If they order alike edges differently, a color that survives by one's `survives` or `detour` may cross the failed edge at the other.
+- Time, and running out of memory.
+- Stet's own libraries, such as its heap and the graph package, which the proofs take at their word.
+
+`Trees.new` also checks the red and blue hops on every call (soundness.stet), but not its other answers. That check is proved to pass, and stays for the sake of builds that skip the proofs.
 
 ## What's only tested
 - That building takes O(m log m) time, and how long the other calls take. test/growth.sh counts the work on nine shapes of network, at two sizes each, and test/large.stet runs networks of a million nodes.
