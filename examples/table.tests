@@ -1,0 +1,8 @@
+import system { FakeLog, FakeStdout }
+
+test "it fills in node 2's table" {
+  var stdout = FakeStdout.new()
+  code = with Console = edit stdout, Log = FakeLog.new() { main() }
+  expect code == 0
+  expect stdout.out.utf8_lossy().lines() == ["to node 1, or else blue"]
+}
