@@ -1,0 +1,82 @@
+import redblue { Failure }
+import system { FakeLog, FakeStdout }
+import ../tests/model { Network }
+
+test "it gets a packet around the ring" {
+  var stdout = FakeStdout.new()
+  code = with Console = edit stdout, Log = FakeLog.new() { main() }
+  expect code == 0
+  expect stdout.out.utf8_lossy().lines() == ["arrived by [2, 1, 2, 3, 4, 0]"]
+}
+
+// Each link is named for its edge's number.
+fn links_of(network: Network) -> List<Link> {
+  List.filled_by(network.edges.size, at => Link { name: "{at}", edge: network.edges[at] })
+}
+
+fn routers_of(network: Network) -> List<Router> {
+  var routers = List.filled_by(network.node_count, node => Router { node })
+  for edit router in routers {
+    router.build(network.node_count, links_of(network), network.root)
+  }
+
+  routers
+}
+
+// The links that stop working. An edge is named by its place in `links`.
+fn down_after(links: [Link], failures: [Failure]) -> List<Text> {
+  var down = List<Text>()
+  for at, link in links {
+    parts: List<Failure> = [:edge(at), :node(link.edge.a), :node(link.edge.b)]
+    if parts.any(part => failures.has(part)) { down.push(link.name) }
+  }
+
+  down
+}
+
+type End = arrived | dropped | looped
+data Journey { exits: List<Exit>, color: Color?, end: End }
+
+fn Journey.nodes(self) -> List<Size> { @exits.map(exit => exit.node) }
+
+fn journey(routers: [Router], start: Size, sent: Packet, down: [Text]) -> Journey {
+  var packet = sent, exits = List<Exit>()
+
+  // With more hops than this, it has been at some node twice in the same state.
+  while exits.size <= 3 * routers.size {
+    match routers[exits.last()?.node else start].forward(edit packet, down) {
+      :send(exit) => exits.push(exit)
+      :deliver => return Journey { exits, color: packet.color, end: :arrived }
+      :drop => return Journey { exits, color: packet.color, end: :dropped }
+    }
+  }
+
+  Journey { exits, color: packet.color, end: :looped }
+}
+
+// With so few nodes and costs, ties, self-loops and edges that are alike are all common.
+type FewNodes = Int where 0 <= it < 6
+type FewCosts = u32 where it <= 2
+type FewEdges = List<(FewNodes, FewNodes, FewCosts)> where it.size <= 16
+
+fn small_network(ends: FewEdges, root: FewNodes) -> Network {
+  Network { node_count: 6, edges: ends.map(((a, b, cost)) => Edge { a, b, cost }), root }
+}
+
+test "a packet arrives just if it has a way left, whatever its flow" (
+  ends: FewEdges,
+  root: FewNodes,
+  flow: u64,
+) {
+  network = small_network(ends, root)
+  routers = routers_of(network)
+  for failure in network.failures() {
+    down = down_after(links_of(network), [failure])
+    for start, distance_left in network.distances(failure) {
+      if failure == :node(start) { continue }
+      taken = journey(routers, start, Packet { flow }, down)
+      expect taken.end == if distance_left is none { :dropped } else { :arrived }
+      expect taken.exits.all(exit => not down.has(exit.link))
+    }
+  }
+}
