@@ -1,6 +1,6 @@
 import redblue { Failure }
 import system { FakeLog, FakeStdout }
-import ../tests/model { Network }
+import ../tests/model { Network, network_of }
 
 test "it gets a packet around the ring" {
   var stdout = FakeStdout.new()
@@ -79,4 +79,30 @@ test "a packet arrives just if it has a way left, whatever its flow" (
       expect taken.exits.all(exit => not down.has(exit.link))
     }
   }
+}
+
+fn ring() -> List<Link> {
+  links_of(network_of(5, [(0, 1), (1, 2), (2, 3), (3, 4), (0, 4)]))
+}
+
+test "a packet gets around a ring after one router has rebuilt without the edge that's down" {
+  var routers = List.filled_by(5, node => Router { node })
+  for edit router in routers { router.build(5, ring(), root: 0) }
+  routers[1].build(5, ring()[1..], root: 0)
+  taken = journey(routers, 2, Packet { flow: 0 }, ["0"])
+  expect taken.end == :arrived and taken.nodes() == [1, 2, 3, 4, 0] and taken.color == :blue
+}
+
+fn kite(cost: u32) -> List<Link> {
+  var network = network_of(4, [(0, 1), (0, 2), (1, 2), (1, 3), (2, 3)])
+  network.edges[2].cost = cost
+  links_of(network)
+}
+
+test "a packet arrives after one router has rebuilt with a changed cost" {
+  var routers = List.filled_by(4, node => Router { node })
+  for edit router in routers { router.build(4, kite(2), root: 0) }
+  routers[1].build(4, kite(3), root: 0)
+  taken = journey(routers, 1, Packet { flow: 0 }, ["0"])
+  expect taken.end == :arrived and taken.nodes() == [2, 0] and taken.color == :blue
 }
