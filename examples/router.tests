@@ -1,3 +1,4 @@
+import random
 import redblue { Failure }
 import system { FakeLog, FakeStdout }
 import ../tests/model { Network, network_of }
@@ -105,4 +106,51 @@ test "a packet arrives after one router has rebuilt with a changed cost" {
   routers[1].build(4, kite(3), root: 0)
   taken = journey(routers, 1, Packet { flow: 0 }, ["0"])
   expect taken.end == :arrived and taken.nodes() == [2, 0] and taken.color == :blue
+}
+
+// A network in one generation. A link has the same name in all the generations that have it.
+data Generation { node_count: Size, links: List<Link>, root: Size }
+
+fn Generation.build_at(self, edit router: Router) { router.build(@node_count, @links, @root) }
+
+// A network before and after a change. Links may come, go or change their costs, node 7 may come or
+// go, and the root may move.
+fn random_change(edit rng: random.Rng) -> List<Generation> {
+  var links = List<Link>(), generations = List<Generation>()
+  for name in 0..8 + rng.below(12) {
+    edge = Edge { a: rng.below(8), b: rng.below(8), cost: u32(rng.below(3)) }
+    links.push(Link { name: "{name}", edge })
+  }
+
+  for _ in 0..2 {
+    node_count = 7 + rng.below(2)
+    var kept = List<Link>()
+    for link in links {
+      if max(link.edge.a, link.edge.b) >= node_count or rng.below(8) == 0 { continue }
+      cost = if rng.below(8) == 0 { u32(rng.below(5)) } else { link.edge.cost }
+      kept.push(Link { ..link, edge: Edge { ..link.edge, cost } })
+    }
+
+    generations.push(Generation { node_count, links: kept, root: rng.below(4) / 3 })
+  }
+
+  generations
+}
+
+test "no packet loops, however far each router has got and whatever is down" (
+  seed: u32,
+  flow: u64,
+) {
+  var rng = random.new(seed), routers = List.filled_by(8, node => Router { node })
+  generations = random_change(edit rng)
+  for edit router in routers {
+    generations[0].build_at(edit router)
+    if rng.below(2) == 0 { generations[1].build_at(edit router) }
+  }
+
+  var down = List<Text>()
+  for _ in 0..rng.below(5) { down.push("{rng.below(20)}") }
+  for start in 0..8 {
+    expect journey(routers, start, Packet { flow }, down).end != :looped
+  }
 }
