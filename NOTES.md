@@ -20,8 +20,10 @@
 14. Every hop in a node's list of primary hops is over a real edge, and begins a cheapest path to the root.
 15. The first hop in that list is the node's `primary_hop`, which primary paths, repairs, trips and impacts go by.
 16. However two routers list the network, a node's list has the same next nodes, in the same order.
+17. However far each router has got in a changeover, no packet goes around forever, so long as each forwards it by the table of the generation that it began with, or drops it. If every router has that table, the packet arrives after any single failure that leaves its node connected in that generation.
 
 ## Other rules
+- In a changeover, even the root drops a packet if it has no table for that packet's generation.
 - A detour is the whole way from a node to the root on a color that survives. Neither color has to be a shortest path, so `extra_cost` can be above 0 for a failure that's on none of the node's paths.
 - A network that's within the limit of 2^30 but doesn't fit in memory isn't refused with a `Problem`.
 - When both colors survive a failure and cost the same, the detour is red.

@@ -57,7 +57,7 @@ A packet starts with no color, and takes primary hops. If one is blocked, becaus
 
 That gets a packet past any single failure, if its node still has a way to the root. **Nothing is promised for two failures at once.**
 
-If each router computes the trees for itself, they have to share the node count, the nodes' numbers, the root, and which edges there are at what costs. Each may list the edges in any order, and with either end first. Every list gets the trees of its *sorted form*, which has the lower node first in each edge, and is ordered by lower node, then higher node, then cost. Earlier versions didn't sort, so a router that still runs one has to be given that form.
+If each router computes the trees for itself, they have to share the node count, the nodes' numbers, the root, and which edges there are at what costs. When any of those changes, they have to change over as "Changing the network" says, or packets can loop. Each may list the edges in any order, and with either end first. Every list gets the trees of its *sorted form*, which has the lower node first in each edge, and is ordered by lower node, then higher node, then cost. Earlier versions didn't sort, so a router that still runs one has to be given that form.
 
 An edge's number is always its place in your own list, which `trees.edges` gives back unchanged. So it needn't mean the same edge to another router. Edges that are alike in ends and cost can only be told apart by their order, which the sorted form keeps. Routers that list those differently still send packets through the same nodes, but can disagree on which of them a color takes, and so on which color survives when one fails.
 
@@ -90,26 +90,39 @@ If the picked hop is blocked, the router takes the first in the list, and only s
 
 An edge that costs 0 is on a cheapest path in both directions. So that no packet can loop, it's only listed by the end whose primary path has more hops, or by the higher node if those tie. A self-loop is never listed.
 
+## Changing the network
+**Packets can loop forever if some routers forward them by a new network and others by the old one.** On a ring where one edge is down, it only takes one router that has rebuilt without that edge. A changed cost can do it too, even if it moves no primary hop.
+
+So number each *generation* of the network, and never use a number for two different networks. **A packet carries the generation that it began with, and every router forwards it by that generation's table alone, or drops it if it has no such table.** Routers then change over in three steps:
+1. They all build the new table, and keep the old one.
+2. Once all have built it, each begins new packets with the new one, in its own time.
+3. Once no packet uses the old table, they discard it.
+
+However far each router has got, no packet goes around forever. If every router has its generation's table, it arrives after any single failure that leaves its node connected in that generation.
+
+**An edge that has been taken out counts as the old generation's one failure.** So a packet of that generation may be dropped if a second edge is taken out, or anything else fails. A node that has been taken out counts in the same way.
+
 ## A whole router
-This one shares its traffic, and forwards each packet as the sections above say:
+This one shares its traffic, and changes over to a new network:
 
 ```stet
 import net/redblue { Color, Edge, Hop, Trees }
 
-// An edge's number is only its place in one list, so a router knows its links by their names.
+// An edge's number can differ in each generation, so a router knows its links by their names.
 data Link { name: Text, edge: Edge }
 data Exit { node: Size, link: Text }
 
 data Table { is_root: Bool, primary: List<Exit>, repair: Color?, red: Exit?, blue: Exit? }
-data Packet { flow: u64, color: Color? = none }
+data Packet { generation: Int, flow: u64, color: Color? = none }
 type Action = send(Exit) | deliver | drop
 
-type Router { node: Size, table: Table? = none }
+// It has a table for each generation that's in use, and begins new packets with `current`.
+type Router { node: Size, tables: Map<Int, Table> = Map(), current: Int = 1 }
 
-fn Router.build(edit self, node_count: Int, links: [Link], root: Int) {
+fn Router.build(edit self, generation: Int, node_count: Int, links: [Link], root: Int) {
   trees = Trees.new(node_count, links.map(link => link.edge), root)
   if not trees.has(:node(@node)) { return }
-  @table = Table {
+  @tables[generation] = Table {
     is_root: @node == root,
     primary: trees.primary_hops(@node).map(hop => exit_of(hop, links)),
     repair: trees.repair(@node)?.color,
@@ -120,9 +133,11 @@ fn Router.build(edit self, node_count: Int, links: [Link], root: Int) {
 
 fn exit_of(hop: Hop, links: [Link]) -> Exit { Exit { node: hop.node, link: links[hop.edge].name } }
 
+fn Router.begin(self, flow: u64) -> Packet { Packet { generation: @current, flow } }
+
 // `down` has the links that don't work, whether it's the link or the neighbor that has failed.
 fn Router.forward(self, edit packet: Packet, down: [Text]) -> Action {
-  table = @table else return :drop
+  table = @tables.get(packet.generation) else return :drop
   if table.is_root { return :deliver }
   if packet.color is none {
     if table.primary_exit(packet.flow, down) is some(exit) { return :send(exit) }
@@ -142,8 +157,8 @@ fn Table.primary_exit(self, flow: u64, down: [Text]) -> Exit? {
   if down.has(@primary[0].link) { none } else { @primary[0] }
 }
 
-fn send(routers: [Router], start: Size, sent: Packet, down: [Text]) {
-  var packet = sent, at = start, nodes: List<Size> = [start]
+fn send(routers: [Router], start: Size, flow: u64, down: [Text]) {
+  var packet = routers[start].begin(flow), at = start, nodes: List<Size> = [start]
   loop {
     match routers[at].forward(edit packet, down) {
       :send(exit) => at = exit.node
@@ -162,8 +177,24 @@ fn main() {
   })
 
   var routers = List.filled_by(5, node => Router { node })
-  for edit router in routers { router.build(5, ring, root: 0) }
-  send(routers, 2, Packet { flow: 7 }, ["0-1"])  // arrived by [2, 1, 2, 3, 4, 0]
+  for edit router in routers { router.build(1, 5, ring, root: 0) }
+
+  // Link 0-1 goes down, so generation 2 leaves it out.
+  down: List<Text> = ["0-1"]
+  rest = ring.filter(link => link.name != "0-1")
+
+  // 1. Every router builds the new table, and keeps the old one.
+  for edit router in routers { router.build(2, 5, rest, root: 0) }
+
+  // 2. Each begins its packets with the new one, in its own time.
+  routers[1].current = 2
+  send(routers, 1, flow: 7, down)  // arrived by [1, 2, 3, 4, 0]
+  send(routers, 2, flow: 7, down)  // arrived by [2, 1, 2, 3, 4, 0]
+  for edit router in routers { router.current = 2 }
+
+  // 3. Once no packet uses the old table, they discard it.
+  for edit router in routers { _ = router.tables.swap_remove(1) }
+  send(routers, 2, flow: 7, down)  // arrived by [2, 3, 4, 0]
 }
 ```
 

@@ -1,19 +1,20 @@
 import redblue { Color, Edge, Hop, Trees }
 
-// An edge's number is only its place in one list, so a router knows its links by their names.
+// An edge's number can differ in each generation, so a router knows its links by their names.
 data Link { name: Text, edge: Edge }
 data Exit { node: Size, link: Text }
 
 data Table { is_root: Bool, primary: List<Exit>, repair: Color?, red: Exit?, blue: Exit? }
-data Packet { flow: u64, color: Color? = none }
+data Packet { generation: Int, flow: u64, color: Color? = none }
 type Action = send(Exit) | deliver | drop
 
-type Router { node: Size, table: Table? = none }
+// It has a table for each generation that's in use, and begins new packets with `current`.
+type Router { node: Size, tables: Map<Int, Table> = Map(), current: Int = 1 }
 
-fn Router.build(edit self, node_count: Int, links: [Link], root: Int) {
+fn Router.build(edit self, generation: Int, node_count: Int, links: [Link], root: Int) {
   trees = Trees.new(node_count, links.map(link => link.edge), root)
   if not trees.has(:node(@node)) { return }
-  @table = Table {
+  @tables[generation] = Table {
     is_root: @node == root,
     primary: trees.primary_hops(@node).map(hop => exit_of(hop, links)),
     repair: trees.repair(@node)?.color,
@@ -24,9 +25,11 @@ fn Router.build(edit self, node_count: Int, links: [Link], root: Int) {
 
 fn exit_of(hop: Hop, links: [Link]) -> Exit { Exit { node: hop.node, link: links[hop.edge].name } }
 
+fn Router.begin(self, flow: u64) -> Packet { Packet { generation: @current, flow } }
+
 // `down` has the links that don't work, whether it's the link or the neighbor that has failed.
 fn Router.forward(self, edit packet: Packet, down: [Text]) -> Action {
-  table = @table else return :drop
+  table = @tables.get(packet.generation) else return :drop
   if table.is_root { return :deliver }
   if packet.color is none {
     if table.primary_exit(packet.flow, down) is some(exit) { return :send(exit) }
@@ -46,8 +49,8 @@ fn Table.primary_exit(self, flow: u64, down: [Text]) -> Exit? {
   if down.has(@primary[0].link) { none } else { @primary[0] }
 }
 
-fn send(routers: [Router], start: Size, sent: Packet, down: [Text]) {
-  var packet = sent, at = start, nodes: List<Size> = [start]
+fn send(routers: [Router], start: Size, flow: u64, down: [Text]) {
+  var packet = routers[start].begin(flow), at = start, nodes: List<Size> = [start]
   loop {
     match routers[at].forward(edit packet, down) {
       :send(exit) => at = exit.node
@@ -66,6 +69,22 @@ fn main() {
   })
 
   var routers = List.filled_by(5, node => Router { node })
-  for edit router in routers { router.build(5, ring, root: 0) }
-  send(routers, 2, Packet { flow: 7 }, ["0-1"])  // arrived by [2, 1, 2, 3, 4, 0]
+  for edit router in routers { router.build(1, 5, ring, root: 0) }
+
+  // Link 0-1 goes down, so generation 2 leaves it out.
+  down: List<Text> = ["0-1"]
+  rest = ring.filter(link => link.name != "0-1")
+
+  // 1. Every router builds the new table, and keeps the old one.
+  for edit router in routers { router.build(2, 5, rest, root: 0) }
+
+  // 2. Each begins its packets with the new one, in its own time.
+  routers[1].current = 2
+  send(routers, 1, flow: 7, down)  // arrived by [1, 2, 3, 4, 0]
+  send(routers, 2, flow: 7, down)  // arrived by [2, 1, 2, 3, 4, 0]
+  for edit router in routers { router.current = 2 }
+
+  // 3. Once no packet uses the old table, they discard it.
+  for edit router in routers { _ = router.tables.swap_remove(1) }
+  send(routers, 2, flow: 7, down)  // arrived by [2, 3, 4, 0]
 }

@@ -3,11 +3,12 @@ import redblue { Failure }
 import system { FakeLog, FakeStdout }
 import ../tests/model { Network, network_of }
 
-test "it gets a packet around the ring" {
+test "it gets packets around the ring at each stage of a changeover" {
   var stdout = FakeStdout.new()
   code = with Console = edit stdout, Log = FakeLog.new() { main() }
   expect code == 0
-  expect stdout.out.utf8_lossy().lines() == ["arrived by [2, 1, 2, 3, 4, 0]"]
+  expect stdout.out.utf8_lossy().lines()
+    == ["arrived by [1, 2, 3, 4, 0]", "arrived by [2, 1, 2, 3, 4, 0]", "arrived by [2, 3, 4, 0]"]
 }
 
 // Each link is named for its edge's number.
@@ -18,7 +19,7 @@ fn links_of(network: Network) -> List<Link> {
 fn routers_of(network: Network) -> List<Router> {
   var routers = List.filled_by(network.node_count, node => Router { node })
   for edit router in routers {
-    router.build(network.node_count, links_of(network), network.root)
+    router.build(1, network.node_count, links_of(network), network.root)
   }
 
   routers
@@ -75,43 +76,80 @@ test "a packet arrives just if it has a way left, whatever its flow" (
     down = down_after(links_of(network), [failure])
     for start, distance_left in network.distances(failure) {
       if failure == :node(start) { continue }
-      taken = journey(routers, start, Packet { flow }, down)
+      taken = journey(routers, start, routers[start].begin(flow), down)
       expect taken.end == if distance_left is none { :dropped } else { :arrived }
       expect taken.exits.all(exit => not down.has(exit.link))
     }
   }
 }
 
-fn ring() -> List<Link> {
-  links_of(network_of(5, [(0, 1), (1, 2), (2, 3), (3, 4), (0, 4)]))
+fn ring() -> Network { network_of(5, [(0, 1), (1, 2), (2, 3), (3, 4), (0, 4)]) }
+
+// Generation 2 lacks link 0, which is down.
+fn ring_routers(rebuilt: [Size]) -> List<Router> {
+  var routers = routers_of(ring())
+  for node in rebuilt { routers[node].build(2, 5, links_of(ring())[1..], root: 0) }
+  routers
 }
 
-test "a packet gets around a ring after one router has rebuilt without the edge that's down" {
-  var routers = List.filled_by(5, node => Router { node })
-  for edit router in routers { router.build(5, ring(), root: 0) }
-  routers[1].build(5, ring()[1..], root: 0)
-  taken = journey(routers, 2, Packet { flow: 0 }, ["0"])
+test "a packet gets around a ring after routers have rebuilt without the edge that's down" {
+  rebuilt = each(List<Size>.filled(1, 1), List<Size>.filled_by(5, node => node))
+  taken = journey(ring_routers(rebuilt), 2, Packet { generation: 1, flow: 0 }, ["0"])
   expect taken.end == :arrived and taken.nodes() == [1, 2, 3, 4, 0] and taken.color == :blue
 }
 
-fn kite(cost: u32) -> List<Link> {
-  var network = network_of(4, [(0, 1), (0, 2), (1, 2), (1, 3), (2, 3)])
-  network.edges[2].cost = cost
-  links_of(network)
+test "a packet that's sent too soon is dropped, and needs no color once all have rebuilt" {
+  packet = Packet { generation: 2, flow: 0 }
+  early = journey(ring_routers([1]), 1, packet, ["0"])
+  expect early.end == :dropped and early.nodes() == [2]
+  later = journey(ring_routers([0, 1, 2, 3, 4]), 1, packet, ["0"])
+  expect later.end == :arrived and later.nodes() == [2, 3, 4, 0] and later.color is none
 }
 
-test "a packet arrives after one router has rebuilt with a changed cost" {
-  var routers = List.filled_by(4, node => Router { node })
-  for edit router in routers { router.build(4, kite(2), root: 0) }
-  routers[1].build(4, kite(3), root: 0)
-  taken = journey(routers, 1, Packet { flow: 0 }, ["0"])
-  expect taken.end == :arrived and taken.nodes() == [2, 0] and taken.color == :blue
+test "even the root drops a packet if it lacks that generation's table" {
+  taken = journey(ring_routers([1, 2, 3, 4]), 4, Packet { generation: 2, flow: 0 }, ["0"])
+  expect taken.end == :dropped and taken.nodes() == [0]
+}
+
+test "an edge that's been taken out is the old generation's one failure" {
+  // With this chord, node 1 has a way left without link 0 and any one of links 2, 3 and 5.
+  network = Network { ..ring(), edges: ring().edges + [Edge { a: 2, b: 4 }] }
+  var routers = routers_of(network)
+  for edit router in routers { router.build(2, 5, links_of(network)[1..], root: 0) }
+  second_failures = ["2", "3", "5"].map(name => List<Text>.filled(1, name) + ["0"])
+  for down in second_failures {
+    expect journey(routers, 1, Packet { generation: 2, flow: 0 }, down).end == :arrived
+  }
+
+  expect second_failures.any(down => {
+    journey(routers, 1, Packet { generation: 1, flow: 0 }, down).end == :dropped
+  })
+}
+
+fn kite(cost: u32) -> Network {
+  var network = network_of(4, [(0, 1), (0, 2), (1, 2), (1, 3), (2, 3)])
+  network.edges[2].cost = cost
+  network
+}
+
+test "a packet keeps to its own generation's colors after a cost has changed" {
+  var routers = routers_of(kite(2))
+  routers[1].build(2, 4, links_of(kite(3)), root: 0)
+  early = journey(routers, 1, routers[1].begin(0), ["0"])
+  expect early.end == :arrived and early.nodes() == [2, 0] and early.color == :blue
+
+  for edit router in routers { router.build(2, 4, links_of(kite(3)), root: 0) }
+  expect journey(routers, 1, Packet { generation: 1, flow: 0 }, ["0"]) == early
+  later = journey(routers, 1, Packet { generation: 2, flow: 0 }, ["0"])
+  expect later.end == :arrived and later.nodes() == [3, 2, 0] and later.color == :red
 }
 
 // A network in one generation. A link has the same name in all the generations that have it.
-data Generation { node_count: Size, links: List<Link>, root: Size }
+data Generation { number: Int, node_count: Size, links: List<Link>, root: Size }
 
-fn Generation.build_at(self, edit router: Router) { router.build(@node_count, @links, @root) }
+fn Generation.build_at(self, edit router: Router) {
+  router.build(@number, @node_count, @links, @root)
+}
 
 // A network before and after a change. Links may come, go or change their costs, node 7 may come or
 // go, and the root may move.
@@ -122,7 +160,7 @@ fn random_change(edit rng: random.Rng) -> List<Generation> {
     links.push(Link { name: "{name}", edge })
   }
 
-  for _ in 0..2 {
+  for number in 1..=2 {
     node_count = 7 + rng.below(2)
     var kept = List<Link>()
     for link in links {
@@ -131,7 +169,7 @@ fn random_change(edit rng: random.Rng) -> List<Generation> {
       kept.push(Link { ..link, edge: Edge { ..link.edge, cost } })
     }
 
-    generations.push(Generation { node_count, links: kept, root: rng.below(4) / 3 })
+    generations.push(Generation { number, node_count, links: kept, root: rng.below(4) / 3 })
   }
 
   generations
@@ -144,13 +182,16 @@ test "no packet loops, however far each router has got and whatever is down" (
   var rng = random.new(seed), routers = List.filled_by(8, node => Router { node })
   generations = random_change(edit rng)
   for edit router in routers {
-    generations[0].build_at(edit router)
-    if rng.below(2) == 0 { generations[1].build_at(edit router) }
+    for generation in generations {
+      if rng.below(4) > 0 { generation.build_at(edit router) }
+    }
   }
 
   var down = List<Text>()
   for _ in 0..rng.below(5) { down.push("{rng.below(20)}") }
-  for start in 0..8 {
-    expect journey(routers, start, Packet { flow }, down).end != :looped
+  for generation in 1..=2 {
+    for start in 0..8 {
+      expect journey(routers, start, Packet { generation, flow }, down).end != :looped
+    }
   }
 }
