@@ -195,3 +195,82 @@ test "no packet loops, however far each router has got and whatever is down" (
     }
   }
 }
+
+// Whether a node has a way to the root in this generation, without the links that are down.
+fn Generation.connects(self, node: Size, down: [Text]) -> Bool {
+  edges = @links.filter(link => not down.has(link.name)).map(link => link.edge)
+  node < @node_count
+    and Network { node_count: @node_count, edges, root: @root }.distances(none)[node] is not none
+}
+
+data Flight { start: Size, at: Size, packet: Packet, hops: Size = 0 }
+
+// Routers that change over after a failure, while their packets are under way.
+data Changeover {
+  generations: List<Generation>,
+  routers: List<Router>,
+  down: List<Text>,
+  flights: List<Flight> = [],
+}
+
+// A node begins a packet, and some of those that are under way take a hop.
+fn Changeover.carry_traffic(edit self, edit rng: random.Rng) {
+  start = rng.below(@routers.size)
+  @flights.push(Flight { start, at: start, packet: @routers[start].begin(u64(rng.below(60))) })
+  for _ in 0..rng.below(4) {
+    if not @flights.is_empty() { @move(rng.below(@flights.size)) }
+  }
+}
+
+fn Changeover.move(edit self, which: Size) {
+  var flight = @flights.swap_remove(which)
+  generation = @generations[flight.packet.generation - 1]
+  action = @routers[flight.at].forward(edit flight.packet, @down)
+  if action is :send(exit) {
+    expect not @down.has(exit.link) and flight.hops + 1 < 2 * generation.node_count
+    @flights.push(Flight { ..flight, at: exit.node, hops: flight.hops + 1 })
+  } else {
+    expect (action is :deliver) == generation.connects(flight.start, @down)
+  }
+}
+
+fn Changeover.finish(edit self, generation: Int) {
+  while @flights.find_where(flight => flight.packet.generation == generation) is some(which) {
+    @move(which)
+  }
+}
+
+type Stage = build | begin | discard
+
+test "packets that are under way all through a changeover arrive, if they have a way" (seed: u32) {
+  var rng = random.new(seed), routers = List.filled_by(8, node => Router { node })
+  generations = random_change(edit rng)
+  for edit router in routers { generations[0].build_at(edit router) }
+
+  // The node or link that fails may be in either generation, or in both.
+  links = generations[0].links + generations[1].links
+  failure: Failure = if rng.below(2) == 0 {
+    :node(rng.below(8))
+  } else {
+    :edge(rng.below(links.size + 1))
+  }
+
+  var changeover = Changeover { generations, routers, down: down_after(links, [failure]) }
+  for stage in Stage.all {
+    if stage == :discard { changeover.finish(1) }
+    var order = List<Size>.filled_by(8, node => node)
+    rng.shuffle(edit order)
+    for node in order {
+      edit router = changeover.routers[node]
+      match stage {
+        :build => generations[1].build_at(edit router)
+        :begin => router.current = 2
+        :discard => _ = router.tables.swap_remove(1)
+      }
+
+      for _ in 0..3 { changeover.carry_traffic(edit rng) }
+    }
+  }
+
+  changeover.finish(2)
+}
