@@ -228,7 +228,7 @@ Primary hops come from a breadth-first search over the hops that are on cheapest
 Building takes O(m log m) time for m edges, plus linear time in the nodes. For a million nodes, bench/main.stet measures about a second on a grid, and 6 on a random network of three million edges, in 0.6 GB. Even a node with no edges takes about 100 bytes, so put a limit of your own on a node count from outside. After building, `path`, `primary_path`, `primary_hops` and `trip` take time in proportion to their hops, and every other call takes constant time.
 
 ## What's proved
-These hold for every network of up to 2^30 nodes and edges, with edge costs from 0 to 2^32 - 1. The claims are in redblue.stet, rules.stet, traffic_rules.stet, sharing_rules.stet and proved.stet.
+These hold for every network of up to 2^30 nodes and edges, with edge costs from 0 to 2^32 - 1. The claims are in redblue.stet, rules.stet, traffic_rules.stet, sharing_rules.stet, changeover_rules.stet and proved.stet.
 
 **Calls**
 - `Trees.new` always ends, and never panics. It fails only for the reasons in the table, and reports the size first, then the root, and then the first bad edge.
@@ -259,6 +259,9 @@ These hold for every network of up to 2^30 nodes and edges, with edge costs from
 - A packet that follows one color from router to router reaches the root without a loop.
 - After any single failure, a packet from any node that's still connected arrives without touching the failure, whichever of its `primary_hops` each router picks. That's so even if they order alike edges differently.
 
+**Routers that are changing over**
+- A packet that's forwarded only by its own generation's tables takes at most twice as many hops as that generation has nodes, so it can't go around forever. That's so whichever tables each router has, whatever it picks, and however many things have failed.
+
 **What the proofs leave out**
 - Your routers' own code. A packet is only proved to arrive if they all run this version, and forward it as "In a router" and "Sharing traffic" say. So when a picked hop is blocked, a router has to try its first hop before its repair, which may lead into the same failure.
 - What one router says of another's edges. If they order alike edges differently, a color that survives by one's `survives` or `detour` may cross the failed edge at the other.
@@ -268,6 +271,8 @@ These hold for every network of up to 2^30 nodes and edges, with edge costs from
 `Trees.new` also checks the red and blue hops on every call (soundness.stet), but not its other answers. That check is proved to pass, and stays for the sake of builds that skip the proofs.
 
 ## What's only tested
+- That a packet arrives during a changeover. While every router has its generation's table, the proofs above apply to that generation, but no claim follows the three steps. examples/router.tests runs them on random changes, with packets under way.
+- This page's examples. They're the programs in examples/, and test/readme.sh checks that they match.
 - That building takes O(m log m) time, and how long the other calls take. test/growth.sh counts the work on nine shapes of network, at two sizes each, and test/large.stet runs networks of a million nodes.
 - Which trees you get, of the many that would keep the rules. tests/agreement.tests pins them for grids, wheels and other networks with many ties, so that a change can't make two versions disagree unnoticed. tests/listing.tests checks that a list gets the same hops and detours as its sorted form, even where edges are alike.
 - That detours are short, on grids and a wheel.

@@ -8,7 +8,8 @@
 
 pub module
 
-part rules, traffic_rules, sharing_rules, proofs/routers, proofs/sharing_rules, proofs/traffic_rules
+part rules, traffic_rules, sharing_rules, changeover_rules
+part proofs/routers, proofs/changeover_rules, proofs/sharing_rules, proofs/traffic_rules
 
 import ./ears { seat_nodes }
 import ./impacts {
