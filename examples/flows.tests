@@ -11,3 +11,14 @@ test "it sends flows 0 to 3 to nodes 1, 2, 1 and 2" {
     "flow 3 goes to node 2",
   ]
 }
+
+fn square() -> Trees {
+  edges = [Edge { a: 0, b: 1 }, Edge { a: 0, b: 2 }, Edge { a: 1, b: 3 }, Edge { a: 2, b: 3 }]
+  Trees.new(4, edges, root: 0)
+}
+
+test "it picks a hop for a large hash, but none at the root" {
+  (flow, node) = each((72057594037927937, 2), (Int.max_value(), 2))
+  expect pick(square().primary_hops(3), flow)?.node == node
+  expect pick(square().primary_hops(0), flow) is none
+}
