@@ -22,3 +22,16 @@ test "it picks a hop for a large hash, but none at the root" {
   expect pick(square().primary_hops(3), flow)?.node == node
   expect pick(square().primary_hops(0), flow) is none
 }
+
+type FewHops = List<Hop> where it.size <= 20
+
+test "any 64-bit number picks one of the hops, and the next flows pick the others" (
+  hops: FewHops,
+  flow: u64,
+) {
+  expect pick(hops, flow).map(hop => hops.has(hop)) == if hops.is_empty() { none } else { true }
+  first = min(flow, u64.max_value() - 20)
+  for hop in hops {
+    expect List.filled_by(hops.size, later => pick(hops, first + u64(later))).has(hop)
+  }
+}
