@@ -68,8 +68,8 @@ Where several hops are equally cheap, `primary_hops` lists them all, and a route
 import net/redblue { Edge, Hop, Trees }
 
 // The root and unconnected nodes have no hop to pick.
-fn pick(hops: [Hop], flow: Size) -> Hop? {
-  if hops.is_empty() { none } else { hops[flow % hops.size] }
+fn pick(hops: [Hop], flow: u64) -> Hop? {
+  if hops.is_empty() { none } else { hops[flow % u64(hops.size)] }
 }
 
 fn main() {
@@ -77,14 +77,14 @@ fn main() {
   edges = [Edge { a: 0, b: 1 }, Edge { a: 0, b: 2 }, Edge { a: 1, b: 3 }, Edge { a: 2, b: 3 }]
   hops = Trees.new(4, edges, root: 0).primary_hops(3)
   for flow in 0..4 {
-    if pick(hops, flow) is some(hop) {
+    if pick(hops, u64(flow)) is some(hop) {
       Console.print("flow {flow} goes to node {hop.node}")  // to nodes 1, 2, 1 and 2
     }
   }
 }
 ```
 
-Routers that all pick by the same number make the same choices, which can leave edges idle farther on. To avoid that, hash the flow's number together with the router's own.
+Routers that all pick by the same number make the same choices, which can leave edges idle farther on. To avoid that, hash the flow's number together with the router's own. `pick` takes any 64-bit hash.
 
 If the picked hop is blocked, the router takes the first in the list, and only switches to its repair if that one is blocked too. The first hop is always `primary_hop`. **Primary paths, repairs, trips and impacts all go by each node's first primary hop,** so `trip` and `impact` don't count the traffic that's sent over the others.
 

@@ -18,7 +18,12 @@ fn square() -> Trees {
 }
 
 test "it picks a hop for a large hash, but none at the root" {
-  (flow, node) = each((72057594037927937, 2), (Int.max_value(), 2))
+  (flow, node) = each(
+    (u64(72057594037927937), 2),
+    (u64(Int.max_value()), 2),
+    (u64(1) << 63, 1),
+    (u64.max_value(), 2),
+  )
   expect pick(square().primary_hops(3), flow)?.node == node
   expect pick(square().primary_hops(0), flow) is none
 }
