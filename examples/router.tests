@@ -2,6 +2,7 @@ import random
 import redblue { Failure }
 import system { FakeLog, FakeStdout }
 import ../tests/model { Network, network_of }
+import ../tests/shapes { grid }
 
 test "it gets packets around the ring at each stage of a changeover" {
   var stdout = FakeStdout.new()
@@ -273,4 +274,53 @@ test "packets that are under way all through a changeover arrive, if they have a
   }
 
   changeover.finish(2)
+}
+
+// Each hop that the packet took, as a node and an edge.
+fn Journey.hops(self) -> List<Text> { @exits.map(exit => "{exit.node} by {exit.link}") }
+
+fn send_past(network: Network, failures: [Failure], start: Size, flow: u64) -> Journey {
+  down = down_after(links_of(network), failures)
+  journey(routers_of(network), start, Packet { generation: 1, flow }, down)
+}
+
+test "a router takes a parallel edge before its costly repair, which is for the neighbor's failure" {
+  var network = network_of(3, [(0, 1), (0, 2), (1, 2), (1, 2)])
+  network.edges[0].cost = 100
+  flow: u64 = each(0, 1)
+  shared_on = send_past(network, [:edge(2)], 1, flow)
+  expect shared_on.hops() == ["2 by 3", "0 by 1"] and shared_on.color is none
+  repaired = send_past(network, [:node(2)], 1, flow)
+  expect repaired.hops() == ["0 by 0"] and repaired.color == :red
+
+  // A trip is that of routers that use only their first hop.
+  trip = network.trees().trip(1, :edge(2))
+  expect trip.switch?.color == :red and trip.outcome == :arrived(98)
+}
+
+test "a router whose pick is blocked takes the first hop in its list that isn't" {
+  network = network_of(5, [(0, 1), (0, 2), (0, 3), (1, 4), (2, 4), (3, 4)])
+  for flow, hop in ["1 by 3", "2 by 4", "3 by 5"] {
+    expect send_past(network, [], 4, u64(flow)).hops()[0] == hop
+  }
+
+  last_down = send_past(network, [:node(3)], 4, flow: 2)
+  expect last_down.nodes() == [1, 0] and last_down.color is none
+  first_down = send_past(network, [:node(1)], 4, flow: 0)
+  expect first_down.nodes() == [2, 0] and first_down.color is none
+  two_down = send_past(network, [:node(1), :node(2)], 4, flow: each(0, 1, 2))
+  expect two_down.nodes() == [3, 0] and two_down.color is none
+}
+
+test "in a grid, only the nodes that list one hop need their repair" {
+  network = grid(8)
+  trees = network.trees()
+  var switched = List<Size>()
+  for node in 1..64 {
+    taken = send_past(network, [:edge(trees.primary_hops(node)[0].edge)], node, flow: 0)
+    expect taken.end == :arrived
+    if taken.color is not none { switched.push(node) }
+  }
+
+  expect switched == [1, 2, 3, 4, 5, 6, 7, 8, 16, 24, 32, 40, 48, 56]
 }
