@@ -324,3 +324,20 @@ test "in a grid, only the nodes that list one hop need their repair" {
 
   expect switched == [1, 2, 3, 4, 5, 6, 7, 8, 16, 24, 32, 40, 48, 56]
 }
+
+test "a packet only switches where no listed hop works, whatever is down" (seed: u32, flow: u64) {
+  var rng = random.new(seed), down = List<Text>()
+  generation = random_change(edit rng)[0]
+  trees = Trees.new(generation.node_count, generation.links.map(link => link.edge), generation.root)
+  for _ in 0..rng.below(12) { down.push("{rng.below(20)}") }
+  for node in 0..generation.node_count {
+    var router = Router { node }, packet = router.begin(flow)
+    generation.build_at(edit router)
+    listed = trees.primary_hops(node).map(hop => generation.links[hop.edge].name)
+    first_working = listed.first_where(link => not down.has(link)) else continue
+    pick = listed[flow % u64(listed.size)]
+    :send(exit) = router.forward(edit packet, down) else panic("it has a hop that works")
+    expect packet.color is none
+    expect exit.link == if down.has(pick) { first_working } else { pick }
+  }
+}
