@@ -14,7 +14,7 @@
 8. However each router lists the same network, a packet that follows one color from router to router reaches the root without a loop.
 9. Every list gets the trees of its sorted form, and a list in sorted form gets the same answers in every version of the package.
 10. Every edge number that goes in or comes out is the caller's own.
-11. After any single failure, a packet from any node that's still connected arrives, without touching the failure. That's so even if each router takes its primary hop, repair and colors from its own listing of the network, and whichever hop it picks from its list of primary hops.
+11. After any single failure, a packet from any node that's still connected arrives, without touching the failure. That's so even if each router takes its primary hop, repair and colors from its own listing of the network, whichever hop it picks from its list of primary hops, and whichever routers try their whole list before they repair.
 12. Primary hops lead to the root without a loop, at the cheapest cost, whichever one each node picks from its list.
 13. An impact is exactly what the trips from all the nodes add up to.
 14. Every hop in a node's list of primary hops is over a real edge, and begins a cheapest path to the root.

@@ -53,7 +53,7 @@ fn main() {
 }
 ```
 
-A packet starts with no color, and takes primary hops. If one is blocked, because its edge or its next node has failed, the router marks the packet with its repair's color. From there on, every router sends it by that color's hop, even back through nodes that it has seen. A router drops it if there's no repair, or if its color is blocked. It never switches twice.
+A packet starts with no color, and takes primary hops. If one is blocked, because its edge or its next node has failed, and the router has no other to try (see "Sharing traffic"), it marks the packet with its repair's color. From there on, every router sends it by that color's hop, even back through nodes that it has seen. A router drops it if there's no repair, or if its color is blocked. It never switches twice.
 
 That gets a packet past any single failure, if its node still has a way to the root. **Nothing is promised for two failures at once.**
 
@@ -86,7 +86,9 @@ fn main() {
 
 Routers that all pick by the same number make the same choices, which can leave edges idle farther on. To avoid that, hash the flow's number together with the router's own. `pick` takes any 64-bit hash.
 
-If the picked hop is blocked, the router takes the first in the list, and only switches to its repair if that one is blocked too. The first hop is always `primary_hop`. **Primary paths, repairs, trips and impacts all go by each node's first primary hop,** so `trip` and `impact` don't count the traffic that's sent over the others.
+**If the picked hop is blocked, the router takes the first hop in its list that isn't, and only switches to its repair if they all are.** "A whole router" shows how. Such routers may be mixed with those that use only their first hop, and with those that try just their pick and then their first hop before they repair.
+
+The first hop is always `primary_hop`, which primary paths and repairs go by. **Trips and impacts describe routers that use only their first hop.** So `trip` and `impact` don't count the traffic that's sent over the others, and can report a switch that a router with another working hop wouldn't make.
 
 An edge that costs 0 is on a cheapest path in both directions. So that no packet can loop, it's only listed by the end whose primary path has more hops, or by the higher node if those tie. A self-loop is never listed.
 
@@ -154,7 +156,7 @@ fn Table.primary_exit(self, flow: u64, down: [Text]) -> Exit? {
   if @primary.is_empty() { return none }
   pick = @primary[flow % u64(@primary.size)]
   if not down.has(pick.link) { return pick }
-  if down.has(@primary[0].link) { none } else { @primary[0] }
+  @primary.first_where(exit => not down.has(exit.link))
 }
 
 fn send(routers: [Router], start: Size, flow: u64, down: [Text]) {
@@ -215,7 +217,7 @@ fn main() {
 | `primary_hops(node)` | Every hop whose edge's cost, plus its next node's `shortest_cost`, is the node's own, but only one way over an edge that costs 0. They're ordered by the fewest hops on the next node's primary path, then the lowest next node, then the earliest edge in your list. Parallel edges are separate hops. It's empty for the root and unconnected nodes. |
 | `primary_path(node)`, `primary_length(node)` | Each `primary_hop` on the way to the root, and that path's length, as for a color. |
 | `repair(node)` | The `color` to switch to when the primary hop stops working, what it `guards`, its `length` and its `extra_cost`. It guards the `:node` if a color avoids that hop's next node, or else the `:edge` alone if one avoids that. Of two that would do, it's the cheaper, or red on a tie. It's none if neither would, or there's no primary hop. |
-| `trip(start, failure)` | What happens to a packet: the `hops` that it took, their `length`, the node and color of its `switch` if it made one, and its `outcome`, which is `:arrived(extra_cost)` or `:dropped(node)`. From the failed node or an unconnected one, it's dropped at once. |
+| `trip(start, failure)` | What happens to a packet, if routers use only their first hop: the `hops` that it took, their `length`, the node and color of its `switch` if it made one, and its `outcome`, which is `:arrived(extra_cost)` or `:dropped(node)`. From the failed node or an unconnected one, it's dropped at once. |
 | `impact(failure)` | How many nodes are `rerouted`, since their trips switch and arrive, and the `greatest_extra_cost` among them, or 0. Also how many are `cut_off`, since their trips are dropped, apart from the failed node and those that were never connected. |
 
 A color is `:red` or `:blue`, and a failure is `:node(n)` or `:edge(e)`. Edges are undirected and cost 1 unless you say otherwise. They may be parallel, or join a node to itself. Asking about a node or an edge that doesn't exist panics, so test a number from outside first, with `has(:node(n))` or `has(:edge(e))`.
@@ -250,7 +252,7 @@ These hold for every network of up to 2^30 nodes and edges, with edge costs from
 
 **Failures**
 - A repair is the `detour` around the primary hop's next node, which avoids that hop's edge too. If there's no such detour, it's the one around the edge alone.
-- A trip follows primary hops and then the repair, as "In a router" says. Its hops are real and never touch the failure, and its length and outcome are those of its hops.
+- A trip follows each node's first primary hop and then the repair, as "In a router" says. Its hops are real and never touch the failure, and its length and outcome are those of its hops.
 - After any single failure, a packet from any node that's still connected arrives, without touching the failure. That's so whichever of its `primary_hops` each node picks.
 - An impact is exactly what the trips from all the nodes add up to.
 

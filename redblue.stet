@@ -240,7 +240,8 @@ pub fn Trees.primary_hop(self, node: Size) -> Hop? {
 
 // Every hop that begins a cheapest path, for a router to share its traffic among. They're in the
 // order that ties are broken, so the first is `primary_hop`, which all the other calls go by. The
-// list is empty for the root, and for a node that isn't connected.
+// list is empty for the root, and for a node that isn't connected. A router whose pick is blocked
+// takes the first hop that isn't, and only switches to its repair if they all are.
 //
 // So that no packet can loop, an edge that costs 0 is only listed by the end whose primary path has
 // more hops, or by the higher node if those tie. A self-loop is never listed.
@@ -329,9 +330,9 @@ pub fn Trees.repair(self, node: Size) -> Repair? {
   @routes().repair(node)
 }
 
-// What happens to a packet from this node. It follows primary hops, and at one that's blocked it
-// switches to that node's repair for good. It's dropped if there's no repair, or if its color is
-// blocked too.
+// What happens to a packet from this node, if routers use only their first primary hop. At one
+// that's blocked it switches to that node's repair for good. It's dropped if there's no repair, or
+// if its color is blocked too.
 pub fn Trees.trip(self, start: Size, failure: Failure) -> Trip {
   require start < @node_count, @has(failure)
   claim never panics

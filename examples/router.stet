@@ -46,7 +46,7 @@ fn Table.primary_exit(self, flow: u64, down: [Text]) -> Exit? {
   if @primary.is_empty() { return none }
   pick = @primary[flow % u64(@primary.size)]
   if not down.has(pick.link) { return pick }
-  if down.has(@primary[0].link) { none } else { @primary[0] }
+  @primary.first_where(exit => not down.has(exit.link))
 }
 
 fn send(routers: [Router], start: Size, flow: u64, down: [Text]) {
