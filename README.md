@@ -259,13 +259,13 @@ These hold for every network of up to 2^30 nodes and edges, with edge costs from
 **Routers that each list the same network in their own way**
 - They give a node the same next node in each color, and for its primary hop, over edges that are alike in ends and cost. Its `primary_hops` have the same next nodes, in the same order.
 - A packet that follows one color from router to router reaches the root without a loop.
-- After any single failure, a packet from any node that's still connected arrives without touching the failure, whichever of its `primary_hops` each router picks. That's so even if they order alike edges differently.
+- After any single failure, a packet from any node that's still connected arrives without touching the failure, whichever of its `primary_hops` each router picks, and whichever routers try their whole list before they repair. That's so even if they order alike edges differently.
 
 **Routers that are changing over**
 - A packet that's forwarded only by its own generation's tables takes at most twice as many hops as that generation has nodes, so it can't go around forever. That's so whichever tables each router has, whatever it picks, and however many things have failed.
 
 **What the proofs leave out**
-- Your routers' own code. A packet is only proved to arrive if they all run this version, and forward it as "In a router" and "Sharing traffic" say. So when a picked hop is blocked, a router has to try its first hop before its repair, which may lead into the same failure.
+- Your routers' own code. A packet is only proved to arrive if they all run this version, and forward it as "In a router" and "Sharing traffic" say. So when a picked hop is blocked, a router has to try at least its first hop before its repair, which may lead into the same failure. That one which tries its whole list never repairs needlessly is only tested, on "A whole router".
 - What one router says of another's edges. If they order alike edges differently, a color that survives by one's `survives` or `detour` may cross the failed edge at the other.
 - Time, and running out of memory.
 - Stet's own libraries, such as its heap and the graph package, which the proofs take at their word.

@@ -133,8 +133,9 @@ pub proof fn routers_deliver_whatever_they_pick(
 }
 
 // Whether a packet with no color gets to the root within this many hops and without touching the
-// failure, whichever hop each router picks from its list. If a pick is blocked, the router takes
-// the first hop, and if that's blocked too, the packet switches as `is_delivered` says.
+// failure, whichever hop each router picks from its list. If a pick is blocked, the router tries
+// its whole list in order, or else just the first hop. If those are all blocked too, the packet
+// switches as `is_delivered` says. A router that uses only its first hop is one that picks it.
 pub spec fn is_always_delivered(
   routers: [Trees],
   failures: [Failure],
@@ -148,13 +149,22 @@ pub spec fn is_always_delivered(
   if failure == :node(at) { return false }
   if at == router.root { return true }
   if hops_left <= 0 { return false }
-  first = router.primary_hops(at).first() else return false
-  every pick in router.primary_hops(at) {
-    hop = if is_blocked(pick, failure) { first } else { pick }
-    if is_blocked(hop, failure) {
-      is_delivered(routers, failures, at, none, hops_left)
-    } else {
-      is_always_delivered(routers, failures, hop.node, hops_left - 1)
+  hops = router.primary_hops(at)
+  if hops.is_empty() { return false }
+  every pick in hops {
+    every tries_whole_list: Bool {
+      if open_hop(hops, pick, tries_whole_list, failure) is some(hop) {
+        is_always_delivered(routers, failures, hop.node, hops_left - 1)
+      } else {
+        is_delivered(routers, failures, at, none, hops_left)
+      }
     }
   }
+}
+
+// The hop that a router takes from its list, or none if it turns to its repair.
+pub spec fn open_hop(hops: [Hop], pick: Hop, tries_whole_list: Bool, failure: Failure) -> Hop? {
+  if not is_blocked(pick, failure) { return pick }
+  at = hops.find_where(hop => not is_blocked(hop, failure)) else return none
+  if tries_whole_list or at == 0 { hops[at] } else { none }
 }

@@ -174,15 +174,22 @@ fn arrives(routers: [Router], start: Size, failure: Failure) -> Bool {
 }
 
 // The same, but it tries every pick that the routers could make from their lists of primary hops.
-// `passed` has the nodes that the packet has already left.
+// If a pick is blocked, each may try just its first hop, or its whole list. `passed` has the nodes
+// that the packet has already left.
 fn always_arrives(routers: [Router], at: Size, failure: Failure, passed: [Size]) -> Bool {
   if passed.has(at) { panic("the packet is in a loop") }
   router = routers[at]
   hops = router.trees.primary_hops(at)
-  first = hops.first() else return at == router.trees.root
-  hops.all(pick => {
-    hop = if router.is_blocked(pick, failure) { first } else { pick }
-    if router.is_blocked(hop, failure) { return arrives(routers, at, failure) }
+  if hops.is_empty() { return at == router.trees.root }
+  var choices = List<Hop?>()
+  for pick in hops {
+    for tried in [[pick] + hops[..1], [pick] + hops] {
+      choices.push_unique(tried.first_where(hop => not router.is_blocked(hop, failure)))
+    }
+  }
+
+  choices.all(choice => {
+    hop = choice else return arrives(routers, at, failure)
     always_arrives(routers, hop.node, failure, passed + [at])
   })
 }
