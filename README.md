@@ -57,6 +57,8 @@ A packet starts with no color, and takes primary hops. If one is blocked, becaus
 
 That gets a packet past any single failure, if its node still has a way to the root. **Nothing is promised for two failures at once.**
 
+**A repair can take very many hops, even if its `extra_cost` is 0,** so a packet's hop limit could drop it. On a 64 by 64 grid where every edge costs 0 and the root is node 4095, node 4093's repair has 250 hops, where 4 would do. To count them, read the repair's `length.hops`, which runs from the node that switches to the root, and add the hops that the packet took to get to that node. `trip(start, failure).length.hops` is that total, if routers use only their first hop. If they share traffic it can be more, since equally cheap paths can differ in hops, but it's never more than twice the node count.
+
 If each router computes the trees for itself, they have to share the node count, the nodes' numbers, the root, and which edges there are at what costs. When any of those changes, they have to change over as "Changing the network" says, or packets can loop. Each may list the edges in any order, and with either end first. Every list gets the trees of its *sorted form*, which has the lower node first in each edge, and is ordered by lower node, then higher node, then cost. Earlier versions didn't sort, so a router that still runs one has to be given that form.
 
 An edge's number is always its place in your own list, which `trees.edges` gives back unchanged. So it needn't mean the same edge to another router. Edges that are alike in ends and cost can only be told apart by their order, which the sorted form keeps. Routers that list those differently still send packets through the same nodes, but can disagree on which of them a color takes, and so on which color survives when one fails.

@@ -1,5 +1,7 @@
-import redblue { Length, Repair }
+import redblue { Edge, Length, Repair, Trees }
 import ./cases { free_edges, parallel, ring, square, stalk, tempting }
+import ./model { Network }
+import ./shapes { grid }
 
 test "a repair guards the next node if it can, and the root can't be avoided" {
   trees = ring()
@@ -39,4 +41,17 @@ test "if both colors would do, the repair is the cheaper" {
   expect trees.survivors(3, :node(1)) == :both
   expect trees.length(3, :red)?.cost == 5 and trees.length(3, :blue)?.cost == 3
   expect trees.repair(3) is some(Repair { color: :blue, guards: :node, extra_cost: 2, .. })
+}
+
+fn free_grid(side: Size, root: Size) -> Trees {
+  network = grid(side)
+  Network { ..network, edges: network.edges.map(edge => Edge { ..edge, cost: 0 }), root }.trees()
+}
+
+test "a repair that costs nothing extra can take many hops, which its length and a trip count" {
+  (side, root, node, hops) = each((8, 55, 63, 27), (64, 4095, 4093, 250))
+  trees = free_grid(side, root)
+  repair = trees.repair(node) else panic("a grid has no bridge")
+  expect repair.color == :red and repair.extra_cost == 0 and repair.length.hops == hops
+  expect trees.trip(node, :edge(trees.primary_hops(node)[0].edge)).length.hops == hops
 }
