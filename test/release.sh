@@ -1,0 +1,15 @@
+#!/bin/sh
+# A program that rules out panics as README.md says can be released. It's built as a project of its
+# own, since only there is the package a dependency, whose code the program can't change.
+set -eu
+
+package=$(pwd)
+folder=$(mktemp -d)
+trap 'rm -rf "$folder"' EXIT
+stet new "$folder/caller" tool empty > /dev/null
+cd "$folder/caller"
+stet add "$package" net/redblue > /dev/null
+
+sed 's|^import redblue |import net/redblue |' "$package/examples/no_panics.stet" > src/main.stet
+stet release
+test "$(out/main)" = "to node 0"
