@@ -13,3 +13,12 @@ stet add "$package" net/redblue > /dev/null
 sed 's|^import redblue |import net/redblue |' "$package/examples/no_panics.stet" > src/main.stet
 stet release
 test "$(out/main)" = "to node 0"
+
+# So can one that makes every call, on any numbers.
+{
+  grep '^must ' "$package/examples/no_panics.stet"
+  sed 's|^import ./redblue |import net/redblue |' "$package/proved.stet"
+  echo 'fn main() { Console.print("{ask_about_any_numbers(1, [], 0, 0, :red, true, 0)}") }'
+} > src/main.stet
+stet release
+test "$(out/main)" = true
