@@ -224,6 +224,31 @@ fn main() {
 
 A color is `:red` or `:blue`, and a failure is `:node(n)` or `:edge(e)`. Edges are undirected and cost 1 unless you say otherwise. They may be parallel, or join a node to itself. Asking about a node or an edge that doesn't exist panics, so test a number from outside first, with `has(:node(n))` or `has(:edge(e))`.
 
+## Ruling out panics
+**A program that says `must not panic` can't be released if it calls this package.** Stet says "`new` may panic", since that line counts the package's guards and `panic` calls, even those that its claims prove can't fail. Write `must only panic explicitly` instead, and put `claim never panics` on your own function. That claim covers the package's code too, and a release proves it:
+
+```stet
+must only panic explicitly
+
+import net/redblue { Edge, Trees }
+
+// Returns none if the network isn't valid, or if the node doesn't exist or has no primary hop.
+fn next_node(node_count: Int, edges: [Edge], node: Int) -> Size? {
+  claim never panics
+
+  trees = Trees.new(node_count, edges, root: 0) catch _ { return none }
+  if not trees.has(:node(node)) { return none }
+  trees.primary_hop(node)?.node
+}
+
+fn main() {
+  triangle = [Edge { a: 0, b: 1 }, Edge { a: 1, b: 2 }, Edge { a: 2, b: 0 }]
+  if next_node(3, triangle, 2) is some(node) {
+    Console.print("to node {node}")  // to node 0
+  }
+}
+```
+
 ## How it works
 The edges are first put in sorted form (listing.stet). The network is then built up from ears, which are paths whose two ends touch the part that's already built (ears.stet). Each ear's nodes go into one order, between its ends. Red hops go down that order and blue hops go up. Ears are cut from the tree of shortest paths, cheapest first, and each node then takes its cheapest hop in each direction. That keeps most detours short, but there's no bound, and one can be many times as long as the best way around the failure.
 
@@ -235,7 +260,7 @@ Building takes O(m log m) time for m edges, plus linear time in the nodes. For a
 These hold for every network of up to 2^30 nodes and edges, with edge costs from 0 to 2^32 - 1. The claims are in redblue.stet, rules.stet, traffic_rules.stet, sharing_rules.stet, changeover_rules.stet and proved.stet.
 
 **Calls**
-- `Trees.new` always ends, and never panics. It fails only for the reasons in the table, and reports the size first, then the root, and then the first bad edge.
+- `Trees.new` always ends, and never panics, though a caller has to say so as in "Ruling out panics". It fails only for the reasons in the table, and reports the size first, then the root, and then the first bad edge.
 - Every other call in the table ends, and doesn't panic if its nodes and edges exist. `has` says exactly which do, and never panics.
 - The edges that you read back are those that you gave, and the edge numbers in hops, paths and failures are places in that list.
 
@@ -276,7 +301,7 @@ These hold for every network of up to 2^30 nodes and edges, with edge costs from
 
 ## What's only tested
 - That a packet arrives during a changeover. While every router has its generation's table, the proofs above apply to that generation, but no claim follows the three steps. examples/router.tests runs them on random changes, with packets under way.
-- This page's examples. They're the programs in examples/, and test/readme.sh checks that they match.
+- This page's examples. They're the programs in examples/, and test/readme.sh checks that they match. test/release.sh releases a program that rules out panics.
 - That building takes O(m log m) time, and how long the other calls take. test/growth.sh counts the work on nine shapes of network, at two sizes each, and test/large.stet runs networks of a million nodes.
 - Which trees you get, of the many that would keep the rules. tests/agreement.tests pins them for grids, wheels and other networks with many ties, so that a change can't make two versions disagree unnoticed. tests/listing.tests checks that a list gets the same hops and detours as its sorted form, even where edges are alike.
 - That detours are short, on grids and a wheel.

@@ -1,9 +1,11 @@
-must not panic
+must only panic explicitly
 
 import redblue { Edge, Trees }
 
 // Returns none if the network isn't valid, or if the node doesn't exist or has no primary hop.
 fn next_node(node_count: Int, edges: [Edge], node: Int) -> Size? {
+  claim never panics
+
   trees = Trees.new(node_count, edges, root: 0) catch _ { return none }
   if not trees.has(:node(node)) { return none }
   trees.primary_hop(node)?.node

@@ -7,6 +7,6 @@ shown=$(mktemp)
 trap 'rm -f "$shown"' EXIT
 awk '/^```/ { inside = $0 == "```stet"; next } inside' README.md > "$shown"
 
-for name in detour table flows router; do
+for name in detour table flows router no_panics; do
   sed 's|^import redblue |import net/redblue |' "examples/$name.stet"
 done | diff -u - "$shown"

@@ -14,7 +14,16 @@ sed 's|^import redblue |import net/redblue |' "$package/examples/no_panics.stet"
 stet release
 test "$(out/main)" = "to node 0"
 
-# So can one that makes every call, on any numbers.
+# README.md's limit: the same program is refused if it says `must not panic`.
+sed 's/^must .*/must not panic/' src/main.stet > "$folder/strict.stet"
+mv "$folder/strict.stet" src/main.stet
+if stet release > "$folder/refusal" 2>&1; then
+  echo 'README.md says that `must not panic` is refused, but it was released'
+  exit 1
+fi
+grep -F '`new` may panic' "$folder/refusal"
+
+# The way that works also does for a program that makes every call, on any numbers.
 {
   grep '^must ' "$package/examples/no_panics.stet"
   sed 's|^import ./redblue |import net/redblue |' "$package/proved.stet"
