@@ -1,7 +1,7 @@
 # Notes
 
 ## Open questions about the spec
-**Which way may a list of primary hops cross an edge that costs 0?** By the ticket's words, a hop is in a node's list if its edge's cost, plus its next node's cheapest cost, is the node's own. But then both ends of an edge that costs 0 would list each other, a self-loop that costs 0 would list its own node, and a packet could go around forever. That breaks rules 11 and 12, so they win. Such an edge is only listed by the end whose primary path has more hops, or by the higher node if those tie, and such a self-loop is never listed. Every hop that's left out would close a loop, and no other edge is affected. Is that the direction you want?
+None.
 
 ## Rules that must always hold
 1. Every node that's connected to the root has a red and a blue next hop, and following either color takes it to the root, over real edges and without a loop.
@@ -18,7 +18,7 @@
 12. Primary hops lead to the root without a loop, at the cheapest cost, whichever one each node picks from its list.
 13. An impact is exactly what the trips from all the nodes add up to.
 14. Every hop in a node's list of primary hops is over a real edge, and begins a cheapest path to the root.
-15. The first hop in that list is the node's `primary_hop`, which primary paths, repairs, trips and impacts go by.
+15. The first hop in that list is the node's `primary_hop`, which primary paths and repairs go by. Trips and impacts describe routers that use only that hop.
 16. However two routers list the network, a node's list has the same next nodes, in the same order.
 17. However far each router has got in a changeover, no packet goes around forever, so long as each forwards it by the table of the generation that it began with, or drops it. If every router has that table, the packet arrives after any single failure that leaves its node connected in that generation.
 
@@ -33,6 +33,6 @@
 - A packet that's dropped by the first hop of its repair has still switched, at the node where it's dropped.
 - A rerouted node counts as rerouted even if its extra cost is 0.
 - The failure of a node that was never connected, or of an edge that's nobody's primary hop, has an impact of 0, 0, 0.
-- An edge may cost 0.
+- An edge may cost 0. So that no packet can loop, such an edge is only listed by the end whose primary path has more hops, or by the higher node if those tie, and such a self-loop is never listed.
 - A node count of 0 or less is reported as a bad root, since no root is one of its nodes.
 - If the input has several problems, its size is reported first, then the root, and then the first bad edge.
