@@ -59,7 +59,7 @@ That gets a packet past any single failure, if its node still has a way to the r
 
 **A repair can take very many hops, even if its `extra_cost` is 0,** so a packet's hop limit could drop it. On a 64 by 64 grid where every edge costs 0 and the root is node 4095, node 4093's repair has 250 hops, where 4 would do. To count them, read the repair's `length.hops`, which runs from the node that switches to the root, and add the hops that the packet took to get to that node. `trip(start, failure).length.hops` is that total, if routers use only their first hop. If they share traffic it can be more, since equally cheap paths can differ in hops, but it's never more than twice the node count.
 
-If each router computes the trees for itself, they have to share the node count, the nodes' numbers, the root, and which edges there are at what costs. When any of those changes, they have to change over as "Changing the network" says, or packets can loop. Each may list the edges in any order, and with either end first. Every list gets the trees of its *sorted form*, which has the lower node first in each edge, and is ordered by lower node, then higher node, then cost. Earlier versions didn't sort, so a router that still runs one has to be given that form.
+If each router computes the trees for itself, they have to share the node count, the nodes' numbers, the root, and which edges there are at what costs. Each may list the edges in any order, and with either end first. Every list gets the trees of its *sorted form*, which has the lower node first in each edge, and is ordered by lower node, then higher node, then cost. Earlier versions didn't sort, so a router that still runs one has to be given that form. When the network changes, routers have to change over as "Changing the network" says, or packets can loop.
 
 An edge's number is always its place in your own list, which `trees.edges` gives back unchanged. So it needn't mean the same edge to another router. Edges that are alike in ends and cost can only be told apart by their order, which the sorted form keeps. Routers that list those differently still send packets through the same nodes, but can disagree on which of them a color takes, and so on which color survives when one fails.
 
@@ -102,7 +102,7 @@ So number each *generation* of the network, and never use a number for two diffe
 2. Once all have built it, each begins new packets with the new one, in its own time.
 3. Once no packet uses the old table, they discard it.
 
-However far each router has got, no packet goes around forever. If every router has its generation's table, it arrives after any single failure that leaves its node connected in that generation.
+However far each router has got, no packet goes around forever. If every router has the table for a packet's generation, that packet arrives after any single failure that leaves its node connected in that generation.
 
 **An edge that has been taken out counts as the old generation's one failure.** So a packet of that generation may be dropped if a second edge is taken out, or anything else fails. A node that has been taken out counts in the same way.
 
@@ -260,7 +260,7 @@ Building takes O(m log m) time for m edges, plus linear time in the nodes. For a
 These hold for every network of up to 2^30 nodes and edges, with edge costs from 0 to 2^32 - 1. The claims are in redblue.stet, rules.stet, traffic_rules.stet, sharing_rules.stet, changeover_rules.stet and proved.stet.
 
 **Calls**
-- `Trees.new` always ends, and never panics, though a caller has to say so as in "Ruling out panics". It fails only for the reasons in the table, and reports the size first, then the root, and then the first bad edge.
+- `Trees.new` always ends, and never panics (but see "Ruling out panics"). It fails only for the reasons in the table, and reports the size first, then the root, and then the first bad edge.
 - Every other call in the table ends, and doesn't panic if its nodes and edges exist. `has` says exactly which do, and never panics.
 - The edges that you read back are those that you gave, and the edge numbers in hops, paths and failures are places in that list.
 
@@ -289,10 +289,10 @@ These hold for every network of up to 2^30 nodes and edges, with edge costs from
 - After any single failure, a packet from any node that's still connected arrives without touching the failure, whichever of its `primary_hops` each router picks, and whichever routers try their whole list before they repair. That's so even if they order alike edges differently.
 
 **Routers that are changing over**
-- A packet that's forwarded only by its own generation's tables takes at most twice as many hops as that generation has nodes, so it can't go around forever. That's so whichever tables each router has, whatever it picks, and however many things have failed.
+- A packet that's forwarded only by its own generation's tables takes at most twice as many hops as that generation has nodes, so it can't go around forever. That's so whichever tables each router has, whatever it picks, and however many things have failed, so long as those tables are all of the same network.
 
 **What the proofs leave out**
-- Your routers' own code. A packet is only proved to arrive if they all run this version, and forward it as "In a router" and "Sharing traffic" say. So when a picked hop is blocked, a router has to try at least its first hop before its repair, which may lead into the same failure. That one which tries its whole list never repairs needlessly is only tested, on "A whole router".
+- Your routers' own code. A packet is only proved to arrive if they all run this version, and forward it as "In a router" and "Sharing traffic" say. So when a picked hop is blocked, a router has to try at least its first hop before its repair, which may lead into the same failure.
 - What one router says of another's edges. If they order alike edges differently, a color that survives by one's `survives` or `detour` may cross the failed edge at the other.
 - Time, and running out of memory.
 - Stet's own libraries, such as its heap and the graph package, which the proofs take at their word.
@@ -301,7 +301,7 @@ These hold for every network of up to 2^30 nodes and edges, with edge costs from
 
 ## What's only tested
 - That a packet arrives during a changeover. While every router has its generation's table, the proofs above apply to that generation, but no claim follows the three steps. examples/router.tests runs them on random changes, with packets under way.
-- This page's examples. They're the programs in examples/, and test/readme.sh checks that they match. test/release.sh releases a program that rules out panics.
+- This page's examples, and that "A whole router" only repairs when every hop in its list is blocked. They're the programs in examples/, and test/readme.sh checks that they match. test/release.sh releases a program that rules out panics.
 - That building takes O(m log m) time, and how long the other calls take. test/growth.sh counts the work on nine shapes of network, at two sizes each, and test/large.stet runs networks of a million nodes.
 - Which trees you get, of the many that would keep the rules. tests/agreement.tests pins them for grids, wheels and other networks with many ties, so that a change can't make two versions disagree unnoticed. tests/listing.tests checks that a list gets the same hops and detours as its sorted form, even where edges are alike.
 - That detours are short, on grids and a wheel.
