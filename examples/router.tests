@@ -127,6 +127,15 @@ test "an edge that's been taken out is the old generation's one failure" {
   })
 }
 
+test "a packet goes to its own generation's root after the root has moved" {
+  var routers = routers_of(ring())
+  for edit router in routers { router.build(2, 5, links_of(ring()), root: 3) }
+  before = journey(routers, 3, Packet { generation: 1, flow: 0 }, [])
+  expect before.end == :arrived and before.nodes() == [4, 0]
+  after = journey(routers, 0, Packet { generation: 2, flow: 0 }, [])
+  expect after.end == :arrived and after.nodes() == [4, 3]
+}
+
 fn kite(cost: u32) -> Network {
   var network = network_of(4, [(0, 1), (0, 2), (1, 2), (1, 3), (2, 3)])
   network.edges[2].cost = cost

@@ -1,5 +1,5 @@
-import redblue { Failure, Impact, Trees }
-import ./cases { hub, parallel, ring, square, stalk }
+import redblue { Color, Failure, Impact, Trees }
+import ./cases { hub, parallel, ring, square, stalk, trees_of }
 
 // The nodes that are rerouted, those that are cut off, and the greatest extra cost.
 fn impact_of(trees: Trees, failure: Failure) -> (Int, Int, Int) {
@@ -37,4 +37,17 @@ test "the root cuts off every other node" { expect impact_of(hub(), :node(0)) ==
 
 test "a node that switches at no extra cost is still rerouted" {
   expect impact_of(square(), :node(1)) == (1, 0, 0)
+}
+
+test "a whole triangle that's cut off has no routes, and nothing in it has an impact" {
+  trees = trees_of(5, [(0, 1, 1), (2, 3, 1), (3, 4, 1), (2, 4, 1)])
+  for node in 2..=4 {
+    expect Color.all.all(color => trees.next_hop(node, color) is none)
+    expect trees.primary_hop(node) is none and trees.primary_hops(node).is_empty()
+    expect trees.repair(node) is none
+    expect impact_of(trees, :node(node)) == (0, 0, 0)
+  }
+
+  for edge in 1..=3 { expect impact_of(trees, :edge(edge)) == (0, 0, 0) }
+  expect impact_of(trees, :node(0)) == (0, 1, 0)
 }

@@ -1,5 +1,5 @@
-import redblue { Edge, Length, Repair, Trees }
-import ./cases { free_edges, parallel, ring, square, stalk, tempting }
+import redblue { Edge, Hop, Length, Repair, Trees }
+import ./cases { free_edges, parallel, ring, square, stalk, tempting, trees_of }
 import ./model { Network }
 import ./shapes { grid }
 
@@ -54,4 +54,14 @@ test "a repair that costs nothing extra can take many hops, which its length and
   repair = trees.repair(node) else panic("a grid has no bridge")
   expect repair.color == :red and repair.extra_cost == 0 and repair.length.hops == hops
   expect trees.trip(node, :edge(trees.primary_hops(node)[0].edge)).length.hops == hops
+}
+
+test "if both colors would do at the same cost, the repair is red, even with more hops" {
+  trees = trees_of(5, [(0, 3, 0), (1, 2, 1), (1, 3, 0), (1, 4, 3), (2, 3, 3), (2, 4, 1), (3, 4, 3)])
+  expect trees.primary_hop(4) == Hop { node: 2, edge: 5 }
+  expect trees.survivors(4, :node(2)) == :both
+  expect trees.length(4, :red) == Length { hops: 3, cost: 3 }
+  expect trees.length(4, :blue) == Length { hops: 2, cost: 3 }
+  expect trees.repair(4)
+    == Repair { color: :red, guards: :node, length: Length { hops: 3, cost: 3 }, extra_cost: 1 }
 }

@@ -1,5 +1,6 @@
-import redblue { Failure, Hop, Length, Switch, Trip }
-import ./cases { hub, parallel, ring, stalk, tempting }
+import redblue { Failure, Hop, Impact, Length, Switch, Trip }
+import ./cases { hub, parallel, ring, stalk, tempting, trees_of }
+import ./model { Network, network_of }
 
 // Each hop as a node and an edge.
 fn hops_of(trip: Trip) -> List<(Int, Int)> { trip.hops.map(hop => (Int(hop.node), Int(hop.edge))) }
@@ -71,4 +72,33 @@ test "so is one from a node that was never connected" {
 test "a packet from a working root arrives with no hops" {
   expect ring().trip(0, each(Failure.node(1), :edge(0)))
     == Trip { ..dropped_at_once(0), outcome: :arrived(0) }
+}
+
+test "a packet goes around a ring whose root isn't node 0" {
+  trees = Network { ..network_of(5, [(0, 1), (1, 2), (2, 3), (3, 4), (0, 4)]), root: 3 }.trees()
+  expect trees.primary_hop(1) == Hop { node: 2, edge: 1 }
+  trip = trees.trip(1, :edge(2))
+  expect trip.hops.map(hop => hop.node) == [2, 1, 0, 4, 3]
+  expect trip.switch == Switch { node: 2, color: :red } and trip.outcome == :arrived(3)
+  expect trees.impact(:edge(2)) == Impact { rerouted: 2, cut_off: 0, greatest_extra_cost: 3 }
+}
+
+test "a trip's cost and an impact's add up past 32 bits" {
+  cost: u32 = 4_294_967_295
+  trees = trees_of(4, [(0, 1, cost), (1, 2, cost), (2, 3, cost), (0, 3, cost)])
+  trip = trees.trip(2, :edge(0))
+  expect trip.hops.map(hop => hop.node) == [1, 2, 3, 0]
+  expect trip.switch == Switch { node: 1, color: :blue }
+  expect trip.length.cost == 17_179_869_180 and trip.outcome == :arrived(8_589_934_590)
+  expect trees.impact(:edge(0))
+    == Impact { rerouted: 2, cut_off: 0, greatest_extra_cost: 8_589_934_590 }
+}
+
+test "a lone root with a self-loop has no hops, and loses its packet only if it fails itself" {
+  trees = trees_of(1, [(0, 0, 1)])
+  expect trees.primary_hops(0).is_empty() and trees.repair(0) is none
+  expect trees.trip(0, :edge(0)) == Trip { ..dropped_at_once(0), outcome: :arrived(0) }
+  expect trees.trip(0, :node(0)) == dropped_at_once(0)
+  expect trees.impact(each(Failure.edge(0), :node(0)))
+    == Impact { rerouted: 0, cut_off: 0, greatest_extra_cost: 0 }
 }
