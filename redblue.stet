@@ -8,8 +8,8 @@
 
 pub module
 
-part rules, traffic_rules, sharing_rules, changeover_rules
-part proofs/routers, proofs/changeover_rules, proofs/sharing_rules, proofs/traffic_rules
+part rules, traffic_rules, sharing_rules, rules/routers
+part proofs/sharing_rules, proofs/traffic_rules, proofs/rules/routers
 
 import ./ears { seat_nodes }
 import ./impacts {

@@ -218,68 +218,3 @@ pub proof fn the_root_needs_no_detour(trees: Trees, failure: Failure) {
   survival_is_exact(trees, trees.root, :red, failure)
   survival_is_exact(trees, trees.root, :blue, failure)  // The same goes for blue.
 }
-
-// The remaining rules are about routers that each build their own trees, from their own lists.
-
-pub spec fn are_of_same_network(one: Trees, other: Trees) -> Bool {
-  one.node_count == other.node_count
-    and one.root == other.root
-    and have_same_edges(one.edges, other.edges)
-}
-
-// They give a node the same next hop, over edges that are alike in ends and cost.
-pub proof fn routers_agree(one: Trees, other: Trees, node: Size, color: Color) {
-  require are_of_same_network(one, other), node < one.node_count
-  claim if one.next_hop(node, color) is some(hop) {
-    other.next_hop(node, color) is some(other_hop)
-      and other_hop.node == hop.node
-      and ends_and_cost(other.edges[other_hop.edge]) == ends_and_cost(one.edges[hop.edge])
-  } else {
-    other.next_hop(node, color) is none
-  }
-
-  listing.sorted_forms_agree(one.edges, one.sorted, other.edges, other.sorted)
-  seats = lay_out(one.node_count, one.sorted.edges, one.root).seats
-  prove are_renumbered(seats, one.seats, one.sorted.numbers)
-  prove are_renumbered(seats, other.seats, other.sorted.numbers)
-  if seats[node] is some(seat) {
-    place = seat.way(color).hop.edge
-    prove one.next_hop(node, color)?.edge == one.sorted.numbers.get(place)
-
-    // The other router's edge has the same place in the sorted form.
-    prove other.next_hop(node, color)?.edge == other.sorted.numbers.get(place)
-  }
-}
-
-// Whether a packet passes just this path's nodes and then stops, if each node asks its own router.
-pub spec fn is_forwarded_along(routers: [Trees], color: Color, from: Size, path: [Hop]) -> Bool {
-  if from >= routers.size or from >= routers[from].node_count { return false }
-  next = routers[from].next_hop(from, color)
-  hop = path.first() else return next is none
-  next?.node == hop.node and is_forwarded_along(routers, color, hop.node, path[1..])
-}
-
-// The harm to rule out: routers that pass a packet around, and never deliver it.
-pub proof fn routers_deliver(trees: Trees, routers: [Trees], node: Size, color: Color) {
-  require routers.size == trees.node_count, node < trees.node_count, trees.is_connected(node)
-  require every router in routers { are_of_same_network(trees, router) }
-  claim trees.path(node, color) is some(path)
-    and is_forwarded_along(routers, color, node, path)
-    and leads(trees.edges, node, path, trees.root)
-    and is_loop_free(node, path)
-
-  colors_reach_the_root(trees, node, color)
-  routers_follow_the_route(trees, routers, node, color)
-}
-
-proof fn routers_follow_the_route(trees: Trees, routers: [Trees], node: Size, color: Color) {
-  require routers.size == trees.node_count, node < trees.node_count
-  require every router in routers { are_of_same_network(trees, router) }
-  claim is_forwarded_along(routers, color, node, trees.tree(color).route(node))
-  decreases trees.tree(color).depth(node)
-
-  routers_agree(trees, routers[node], node, color)
-  if trees.next_hop(node, color) is some(hop) {
-    routers_follow_the_route(trees, routers, hop.node, color)
-  }
-}

@@ -99,72 +99,3 @@ pub spec fn are_picked(trees: Trees, from: Size, picks: [Hop]) -> Bool {
     and trees.primary_hops(from).has(hop)
     and are_picked(trees, hop.node, picks[1..])
 }
-
-// The remaining rules are about routers that each build their own trees, from their own lists.
-
-// They give a node the same next nodes, in the same order.
-pub proof fn routers_agree_on_lists(one: Trees, other: Trees, node: Size) {
-  require are_of_same_network(one, other), node < one.node_count
-  claim one.primary_hops(node).map(hop => hop.node) == other.primary_hops(node).map(hop => hop.node)
-
-  // Each list has just the hops that belong in it, in order, so one is the other renumbered.
-  sharing.lists_are_right(one.hop_lists, one.primary, one.edges, node)
-  sharing.lists_are_right(other.hop_lists, other.primary, other.edges, node)
-  lists_are_twins(one, other, node, one.primary_hops(node), other.primary_hops(node))
-}
-
-// The harm to rule out: picks that lose a packet, though its node still has a way to the root.
-// `failures` has each router's own number for the failure.
-pub proof fn routers_deliver_whatever_they_pick(
-  trees: Trees,
-  failure: Failure,
-  routers: [Trees],
-  failures: [Failure],
-  start: Size,
-  way: [Hop],
-) {
-  require have_same_failure(trees, failure, routers, failures), start < trees.node_count
-  require leads(trees.edges, start, way, trees.root), not runs_into(start, way, failure)
-  claim is_always_delivered(routers, failures, start, 2 * trees.node_count)
-
-  a_connected_node_has_a_working_color(trees, start, failure, way)
-  routers_agree_on_who_is_spared(trees, failure, routers[start], failures[start], start)
-  picks_deliver(trees, failure, routers, failures, start, 2 * trees.node_count)
-}
-
-// Whether a packet with no color gets to the root within this many hops and without touching the
-// failure, whichever hop each router picks from its list. If a pick is blocked, the router tries
-// its whole list in order, or else just the first hop. If those are all blocked too, the packet
-// switches as `is_delivered` says. A router that uses only its first hop is one that picks it.
-pub spec fn is_always_delivered(
-  routers: [Trees],
-  failures: [Failure],
-  at: Size,
-  hops_left: Int,
-) -> Bool {
-  decreases max(hops_left, 0)
-
-  if at >= routers.size or at >= failures.size or at >= routers[at].node_count { return false }
-  (router, failure) = (routers[at], failures[at])
-  if failure == :node(at) { return false }
-  if at == router.root { return true }
-  if hops_left <= 0 { return false }
-  hops = router.primary_hops(at)
-  if hops.is_empty() { return false }
-  every pick in hops {
-    every tries_whole_list: Bool {
-      if open_hop(hops, pick, tries_whole_list, failure) is some(hop) {
-        is_always_delivered(routers, failures, hop.node, hops_left - 1)
-      } else {
-        is_delivered(routers, failures, at, none, hops_left)
-      }
-    }
-  }
-}
-
-// The hop that a router takes from its list, or none if it turns to its repair.
-pub spec fn open_hop(hops: [Hop], pick: Hop, tries_whole_list: Bool, failure: Failure) -> Hop? {
-  if not is_blocked(pick, failure) { return pick }
-  at = hops.find_where(hop => not is_blocked(hop, failure)) else return none
-  if tries_whole_list or at == 0 { hops[at] } else { none }
-}

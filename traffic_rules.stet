@@ -228,91 +228,3 @@ pub spec fn is_cut_off(trees: Trees, node: Int, failure: Failure) -> Bool {
     and failure != :node(node)
     and trees.is_connected(node)
 }
-
-// The remaining rules are about routers that each build their own trees, from their own lists.
-
-// They give a node the same primary hop, over edges that are alike in ends and cost.
-pub proof fn routers_agree_on_primary_hops(one: Trees, other: Trees, node: Size) {
-  require are_of_same_network(one, other), node < one.node_count
-  claim if one.primary_hop(node) is some(hop) {
-    other.primary_hop(node) is some(other_hop)
-      and other_hop.node == hop.node
-      and ends_and_cost(other.edges[other_hop.edge]) == ends_and_cost(one.edges[hop.edge])
-  } else {
-    other.primary_hop(node) is none
-  }
-
-  primary_lengths_agree(one, other, node)
-  if one.primary_hop(node) is some(hop) { primary_lengths_agree(one, other, hop.node) }
-}
-
-// The harm to rule out: routers that lose a packet between them, though its node still has a way to
-// the root. `failures` has each router's own number for the failure.
-pub proof fn routers_deliver_after_a_failure(
-  trees: Trees,
-  failure: Failure,
-  routers: [Trees],
-  failures: [Failure],
-  start: Size,
-  way: [Hop],
-) {
-  require have_same_failure(trees, failure, routers, failures), start < trees.node_count
-  require leads(trees.edges, start, way, trees.root), not runs_into(start, way, failure)
-  claim is_delivered(routers, failures, start, none, 2 * trees.node_count)
-
-  a_connected_node_has_a_working_color(trees, start, failure, way)
-  routers_agree_on_who_is_spared(trees, failure, routers[start], failures[start], start)
-  primary_hops_deliver(trees, failure, routers, failures, start, 2 * trees.node_count)
-}
-
-// Whether a packet gets to the root within this many hops and without touching the failure, if each
-// node forwards it by its own router's answers. `color` is none until the packet has switched.
-pub spec fn is_delivered(
-  routers: [Trees],
-  failures: [Failure],
-  at: Size,
-  color: Color?,
-  hops_left: Int,
-) -> Bool {
-  decreases max(hops_left, 0)
-
-  if at >= routers.size or at >= failures.size or at >= routers[at].node_count { return false }
-  (router, failure) = (routers[at], failures[at])
-  if failure == :node(at) { return false }
-  if at == router.root { return true }
-  if hops_left <= 0 { return false }
-  if color is none and router.primary_hop(at) is some(hop) and not is_blocked(hop, failure) {
-    return is_delivered(routers, failures, hop.node, none, hops_left - 1)
-  }
-
-  choice = color else router.repair(at)?.color
-  taken = choice else return false
-  next = router.next_hop(at, taken) else return false
-  not is_blocked(next, failure) and is_delivered(routers, failures, next.node, taken, hops_left - 1)
-}
-
-// Whether each node has a router for this network, and that router's number for this failure.
-pub spec fn have_same_failure(
-  trees: Trees,
-  failure: Failure,
-  routers: [Trees],
-  failures: [Failure],
-) -> Bool {
-  routers.size == failures.size == trees.node_count and every node, router in routers {
-    are_of_same_network(trees, router) and are_same_failure(trees, failure, router, failures[node])
-  }
-}
-
-// Of edges that are alike in ends and cost, the one that failed may be any in a router's list.
-pub spec fn are_same_failure(
-  one: Trees,
-  failure: Failure,
-  other: Trees,
-  other_failure: Failure,
-) -> Bool {
-  one.has(failure) and other.has(other_failure) and match failure {
-    :node(_) => other_failure == failure
-    :edge(edge) => other_failure is :edge(other_edge)
-      and ends_and_cost(other.edges[other_edge]) == ends_and_cost(one.edges[edge])
-  }
-}

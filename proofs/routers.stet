@@ -1,239 +1,0 @@
-// Why routers with their own lists agree on primary hops, and get a packet around a failure.
-part of redblue
-
-proof fn edge_has_a_twin(one: Trees, other: Trees, edge: Int) {
-  require are_of_same_network(one, other), 0 <= edge < one.edges.size
-  claim one.edges.size == other.edges.size
-  claim 0 <= twin(one, other, edge) < other.edges.size
-  claim ends_and_cost(other.edges[twin(one, other, edge)]) == ends_and_cost(one.edges[edge])
-  claim every second in 0..one.edges.size {
-    second == edge or twin(one, other, second) != twin(one, other, edge)
-  }
-
-  listing.sorted_forms_agree(one.edges, one.sorted, other.edges, other.sorted)
-  prove is_relisting(one.sorted, one.edges) and is_relisting(other.sorted, other.edges)
-}
-
-// The other router's number for the edge that has the same place in the sorted form.
-spec fn twin(one: Trees, other: Trees, edge: Int) -> Size {
-  place = one.sorted.numbers.find_where(number => number == edge) else return 0
-  other.sorted.numbers.get(place) else 0
-}
-
-// The same way, under the other router's numbers. If an edge's twin has failed, it takes the twin
-// of the edge that failed for this router, which is alike.
-spec fn relisted(
-  one: Trees,
-  failure: Failure,
-  other: Trees,
-  other_failure: Failure,
-  way: [Hop],
-) -> [Hop] {
-  hop = way.first() else return []
-  edge = if other_failure == :edge(twin(one, other, hop.edge)) and failure is :edge(failed) {
-    twin(one, other, failed)
-  } else {
-    twin(one, other, hop.edge)
-  }
-
-  [Hop { node: hop.node, edge }] + relisted(one, failure, other, other_failure, way[1..])
-}
-
-proof fn relisted_way_avoids_failure(
-  one: Trees,
-  failure: Failure,
-  other: Trees,
-  other_failure: Failure,
-  from: Int,
-  way: [Hop],
-) {
-  require are_of_same_network(one, other), are_same_failure(one, failure, other, other_failure)
-  require leads(one.edges, from, way, one.root), not runs_into(from, way, failure)
-
-  spec other_way = relisted(one, failure, other, other_failure, way)
-  claim leads(other.edges, from, other_way, one.root), not runs_into(from, other_way, other_failure)
-
-  decreases way.size
-
-  if way.first() is some(hop) {
-    relisted_way_avoids_failure(one, failure, other, other_failure, hop.node, way[1..])
-    edge_has_a_twin(one, other, hop.edge)
-    if failure is :edge(failed) { edge_has_a_twin(one, other, failed) }
-  }
-}
-
-proof fn routers_agree_on_who_is_spared(
-  one: Trees,
-  failure: Failure,
-  other: Trees,
-  other_failure: Failure,
-  node: Size,
-) {
-  require are_of_same_network(one, other), are_same_failure(one, failure, other, other_failure)
-  require node < one.node_count, one.is_spared(node, failure)
-  claim other.is_spared(node, other_failure)
-
-  way = way_of(one, node, failure)
-  way_avoids_failure(one, node, failure)
-  relisted_way_avoids_failure(one, failure, other, other_failure, node, way)
-  a_connected_node_has_a_working_color(
-    other,
-    node,
-    other_failure,
-    relisted(one, failure, other, other_failure, way),
-  )
-}
-
-// The other router has this one's primary hop to choose from, so its own is no worse.
-proof fn other_primary_hop_is_no_worse(one: Trees, other: Trees, node: Size) {
-  require are_of_same_network(one, other),
-    node < one.node_count,
-    is_attached(one.primary, one.root, node)
-
-  spec (own, others) = (one.primary.lengths[node], other.primary.lengths[node])
-  claim is_attached(other.primary, one.root, node)
-  claim (others.cost, others.hops) <= (own.cost, own.hops)
-  claim if others == own and one.primary.next[node] is some(hop) {
-    other.primary.next[node] is some(other_hop) and other_hop.node <= hop.node
-  }
-
-  decreases one.primary.depth(node)
-
-  if one.primary.next[node] is some(hop) {
-    other_primary_hop_is_no_worse(one, other, hop.node)
-    edge_has_a_twin(one, other, hop.edge)
-    edge = twin(one, other, hop.edge)
-    prove other.edges[edge].joins(node, hop.node)
-      and other.edges[edge].cost == one.edges[hop.edge].cost
-    prove wins_tie(other.primary, node, hop.node, edge, other.edges[edge].cost)
-  }
-}
-
-proof fn primary_lengths_agree(one: Trees, other: Trees, node: Size) {
-  require are_of_same_network(one, other), node < one.node_count
-  claim one.primary.lengths[node] == other.primary.lengths[node]
-  claim one.primary.next[node]?.node == other.primary.next[node]?.node
-
-  if is_attached(one.primary, one.root, node) { other_primary_hop_is_no_worse(one, other, node) }
-  if is_attached(other.primary, one.root, node) { other_primary_hop_is_no_worse(other, one, node) }
-}
-
-proof fn any_two_routers_agree(
-  trees: Trees,
-  failure: Failure,
-  routers: [Trees],
-  failures: [Failure],
-  one: Size,
-  other: Size,
-) {
-  require have_same_failure(trees, failure, routers, failures),
-    one < routers.size,
-    other < routers.size
-  claim are_of_same_network(routers[one], routers[other])
-  claim are_same_failure(routers[one], failures[one], routers[other], failures[other])
-}
-
-// After the switch, the packet never comes back to the node that switched. If an edge failed, that
-// node is one of its ends, so it doesn't matter which of several alike edges the others think it
-// is.
-proof fn color_delivers(
-  trees: Trees,
-  failure: Failure,
-  routers: [Trees],
-  failures: [Failure],
-  turn: Size,
-  color: Color,
-  at: Size,
-  hops_left: Int,
-) {
-  require have_same_failure(trees, failure, routers, failures),
-    turn < routers.size,
-    at < routers.size
-
-  spec taken = routers[turn].tree(color)
-
-  require routers[turn].is_connected(at),
-    taken.depth(at) < taken.depth(turn),
-    taken.depth(at) <= hops_left
-  require match failures[turn] {
-    :node(node) => not taken.reaches(at, node)
-    :edge(edge) => routers[turn].edges[edge].a == turn or routers[turn].edges[edge].b == turn
-  }
-
-  claim is_delivered(routers, failures, at, color, hops_left)
-
-  decreases taken.depth(at)
-
-  any_two_routers_agree(trees, failure, routers, failures, turn, at)
-  routers_agree(routers[turn], routers[at], at, color)
-  paths_follow_next_hops(routers[turn], at, color)
-  soundness.color_follows_edges(routers[at].plan(), color)
-  if taken.step(at) is some(hop) {
-    color_delivers(trees, failure, routers, failures, turn, color, hop.node, hops_left - 1)
-    prove routers[at].next_hop(at, color) is some(own)
-      and own.node == hop.node
-      and not is_blocked(own, failures[at])
-  }
-}
-
-proof fn repair_delivers(
-  trees: Trees,
-  failure: Failure,
-  routers: [Trees],
-  failures: [Failure],
-  at: Size,
-  hop: Hop,
-  hops_left: Int,
-) {
-  require have_same_failure(trees, failure, routers, failures),
-    at < routers.size,
-    trees.node_count <= hops_left
-  require routers[at].is_spared(at, failures[at])
-  require routers[at].primary_hop(at) == hop, is_blocked(hop, failures[at])
-  claim is_delivered(routers, failures, at, none, hops_left)
-
-  router = routers[at]
-  repair_works_if_it_can(router, at, hop, failures[at])
-  if router.repair(at) is some(repair) {
-    paths_follow_next_hops(router, at, repair.color)
-    soundness.color_follows_edges(router.plan(), repair.color)
-    if router.next_hop(at, repair.color) is some(first) {
-      prove failures[at] != :node(at) and not is_blocked(first, failures[at])
-      color_delivers(trees, failure, routers, failures, at, repair.color, first.node, hops_left - 1)
-    }
-  }
-}
-
-proof fn primary_hops_deliver(
-  trees: Trees,
-  failure: Failure,
-  routers: [Trees],
-  failures: [Failure],
-  at: Size,
-  hops_left: Int,
-) {
-  require have_same_failure(trees, failure, routers, failures), at < routers.size
-  require trees.primary.depth(at) + trees.node_count <= hops_left
-  require routers[at].is_spared(at, failures[at])
-  claim is_delivered(routers, failures, at, none, hops_left)
-  decreases trees.primary.depth(at)
-
-  router = routers[at]
-  primary_lengths_agree(trees, router, at)
-  prove failures[at] != :node(at)
-  if router.primary_hop(at) is some(hop) {
-    if is_blocked(hop, failures[at]) {
-      repair_delivers(trees, failure, routers, failures, at, hop, hops_left)
-    } else {
-      next_node_is_spared(router, at, hop, failures[at])
-      routers_agree_on_who_is_spared(
-        router,
-        failures[at],
-        routers[hop.node],
-        failures[hop.node],
-        hop.node,
-      )
-      primary_hops_deliver(trees, failure, routers, failures, hop.node, hops_left - 1)
-    }
-  }
-}
