@@ -8,8 +8,11 @@
 
 pub module
 
-part rules, traffic_rules, sharing_rules, rules/routers
-part proofs/sharing_rules, proofs/traffic_rules, proofs/rules/routers
+// The package's rules, stated in terms of its public calls. Each holds for any Trees. In all of
+// them, a `way` is any path at all from the node to the root, and network.stet defines `leads` and
+// the other words.
+part rules/colors, rules/primary_hops, rules/trips, rules/routers
+part proofs/rules/primary_hops, proofs/rules/trips, proofs/rules/routers
 
 import ./ears { seat_nodes }
 import ./impacts {

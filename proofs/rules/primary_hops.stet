@@ -1,5 +1,18 @@
-// The lemmas behind sharing_rules.stet.
+// The lemmas behind rules/primary_hops.stet.
 part of redblue
+
+proof fn primary_tree_has_the_connected_nodes(trees: Trees, node: Size) {
+  require node < trees.node_count
+  claim trees.is_connected(node) == is_attached(trees.primary, trees.root, node)
+
+  if trees.is_connected(node) {
+    soundness.color_reaches_root(trees.plan(), :red, node)
+    no_way_is_cheaper(trees.primary, trees.edges, trees.root, node, trees.red.route(node))
+  } else if is_attached(trees.primary, trees.root, node) {
+    route_reaches_root(trees.primary, trees.edges, trees.root, node)
+    no_node_is_left_out(trees, node, trees.primary.route(node))
+  }
+}
 
 spec fn nearness(trees: Trees, node: Int) -> (Int, Int, Int) {
   (trees.primary.lengths.get(node)?.cost else 0, trees.primary.depth(node), node)

@@ -1,6 +1,89 @@
-// The rules for lists of primary hops, stated in terms of the public calls as those in rules.stet
-// are.
+// What's promised of the cheapest paths, which packets take while nothing has failed.
 part of redblue
+
+// Part 1. The cheapest cost, and the primary path.
+
+// No way to the root costs less than `shortest_cost`.
+pub proof fn no_way_beats_the_shortest_cost(trees: Trees, node: Size, way: [Hop]) {
+  require node < trees.node_count, leads(trees.edges, node, way, trees.root)
+  claim trees.shortest_cost(node) is some(cost) and cost <= cost_of(trees.edges, way)
+
+  no_node_is_left_out(trees, node, way)
+  no_way_is_cheaper(trees.primary, trees.edges, trees.root, node, way)
+}
+
+// Some way to the root costs just that much.
+pub proof fn some_way_has_the_shortest_cost(trees: Trees, node: Size) {
+  require node < trees.node_count
+  claim trees.is_connected(node) == (trees.shortest_cost(node) is not none)
+  claim if trees.shortest_cost(node) is some(cost) {
+    any way: List<Hop> {
+      leads(trees.edges, node, way, trees.root) and cost_of(trees.edges, way) == cost
+    }
+  }
+
+  if trees.is_connected(node) {
+    soundness.color_reaches_root(trees.plan(), :red, node)
+    no_way_is_cheaper(trees.primary, trees.edges, trees.root, node, trees.red.route(node))
+    route_reaches_root(trees.primary, trees.edges, trees.root, node)
+    tree.route_is_measured(trees.primary, trees.edges, node)
+  }
+}
+
+// Primary hops lead to the root without a loop, at the cheapest cost.
+pub proof fn primary_hops_reach_the_root(trees: Trees, node: Size) {
+  require node < trees.node_count
+  claim trees.is_connected(node) == (trees.primary_path(node) is not none)
+  claim if trees.primary_path(node) is some(path) {
+    leads(trees.edges, node, path, trees.root)
+      and is_loop_free(node, path)
+      and trees.shortest_cost(node) == cost_of(trees.edges, path)
+      and trees.primary_length(node) is some(length)
+      and length.hops == path.size
+      and length.cost == cost_of(trees.edges, path)
+  } else {
+    trees.primary_length(node) is none
+  }
+
+  tree.route_is_loop_free(trees.primary, node)
+  tree.route_is_measured(trees.primary, trees.edges, node)
+  primary_tree_has_the_connected_nodes(trees, node)
+  if trees.is_connected(node) {
+    route_reaches_root(trees.primary, trees.edges, trees.root, node)
+  }
+}
+
+// A primary path is what you get by asking each node in turn for its primary hop.
+pub proof fn primary_paths_follow_primary_hops(trees: Trees, node: Size) {
+  require node < trees.node_count
+  claim (trees.primary_hop(node) is none) == (node == trees.root or not trees.is_connected(node))
+  claim if trees.primary_hop(node) is some(hop) {
+    hop.node < trees.node_count
+      and trees.primary_path(node) is some(path)
+      and trees.primary_path(hop.node) is some(rest)
+      and path == [hop] + rest
+  }
+
+  primary_tree_has_the_connected_nodes(trees, node)
+}
+
+// No way comes before the primary path: by cost, then hops, then next node, and then edge.
+pub proof fn no_way_beats_the_primary_path(trees: Trees, node: Size, way: [Hop]) {
+  require node < trees.node_count, node != trees.root, leads(trees.edges, node, way, trees.root)
+  claim trees.primary_hop(node) is some(hop)
+    and trees.primary_length(node) is some(length)
+    and way.first() is some(first)
+    and (Int(length.cost), Int(length.hops), hop.node, hop.edge)
+      <= (cost_of(trees.edges, way), way.size, first.node, first.edge)
+
+  no_node_is_left_out(trees, node, way)
+  no_way_is_cheaper(trees.primary, trees.edges, trees.root, node, way)
+  if trees.primary.lengths[node].cost == cost_of(trees.edges, way) {
+    no_way_wins_a_tie(trees.primary, trees.edges, trees.root, node, way)
+  }
+}
+
+// Part 2. Each node's list of primary hops.
 
 // A list has just the hops whose edge's cost and next node's cheapest cost add up to the node's
 // own, apart from those that would let a packet loop over an edge that costs 0.

@@ -1,5 +1,4 @@
-// The package's rules, stated in terms of its public calls. Each holds for any Trees, and `way` is
-// any path at all from the node to the root. network.stet defines `leads` and the other words.
+// What's promised of the red and blue paths, which of them survives a failure, and the detours.
 part of redblue
 
 // Following either color reaches the root, over real edges and without a loop.
@@ -139,34 +138,7 @@ pub proof fn a_detour_is_the_cheaper_color(
   }
 }
 
-// No way to the root costs less than `shortest_cost`.
-pub proof fn no_way_beats_the_shortest_cost(trees: Trees, node: Size, way: [Hop]) {
-  require node < trees.node_count, leads(trees.edges, node, way, trees.root)
-  claim trees.shortest_cost(node) is some(cost) and cost <= cost_of(trees.edges, way)
-
-  no_node_is_left_out(trees, node, way)
-  no_way_is_cheaper(trees.primary, trees.edges, trees.root, node, way)
-}
-
-// Some way to the root costs just that much.
-pub proof fn some_way_has_the_shortest_cost(trees: Trees, node: Size) {
-  require node < trees.node_count
-  claim trees.is_connected(node) == (trees.shortest_cost(node) is not none)
-  claim if trees.shortest_cost(node) is some(cost) {
-    any way: List<Hop> {
-      leads(trees.edges, node, way, trees.root) and cost_of(trees.edges, way) == cost
-    }
-  }
-
-  if trees.is_connected(node) {
-    soundness.color_reaches_root(trees.plan(), :red, node)
-    no_way_is_cheaper(trees.primary, trees.edges, trees.root, node, trees.red.route(node))
-    route_reaches_root(trees.primary, trees.edges, trees.root, node)
-    tree.route_is_measured(trees.primary, trees.edges, node)
-  }
-}
-
-// A detour's `extra_cost` is how much more it costs than that, and is never negative.
+// A detour's `extra_cost` is how much more it costs than `shortest_cost`, and is never negative.
 pub proof fn extra_cost_is_true(trees: Trees, node: Size, failure: Failure) {
   require node < trees.node_count, trees.has(failure)
   claim if trees.detour(node, failure) is some(detour) {

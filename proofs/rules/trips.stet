@@ -1,18 +1,5 @@
-// The lemmas behind traffic_rules.stet.
+// The lemmas behind rules/trips.stet.
 part of redblue
-
-proof fn primary_tree_has_the_connected_nodes(trees: Trees, node: Size) {
-  require node < trees.node_count
-  claim trees.is_connected(node) == is_attached(trees.primary, trees.root, node)
-
-  if trees.is_connected(node) {
-    soundness.color_reaches_root(trees.plan(), :red, node)
-    no_way_is_cheaper(trees.primary, trees.edges, trees.root, node, trees.red.route(node))
-  } else if is_attached(trees.primary, trees.root, node) {
-    route_reaches_root(trees.primary, trees.edges, trees.root, node)
-    no_node_is_left_out(trees, node, trees.primary.route(node))
-  }
-}
 
 // A tree that's followed from a connected node only runs out of hops at the root.
 proof fn stop_is_connected(trees: Trees, from: Size, color: Color, failure: Failure) {
