@@ -100,8 +100,7 @@ pub proof fn routers_deliver_whatever_they_pick(
   picks_deliver(trees, failure, routers, failures, start, 2 * trees.node_count)
 }
 
-// The harm to rule out: routers that lose a packet between them, though its node still has a way to
-// the root. `failures` has each router's own number for the failure.
+// The special case of that rule in which each router uses only its first hop, as in a trip.
 pub proof fn routers_deliver_after_a_failure(
   trees: Trees,
   failure: Failure,
@@ -116,7 +115,7 @@ pub proof fn routers_deliver_after_a_failure(
 
   a_connected_node_has_a_working_color(trees, start, failure, way)
   routers_agree_on_who_is_spared(trees, failure, routers[start], failures[start], start)
-  primary_hops_deliver(trees, failure, routers, failures, start, 2 * trees.node_count)
+  picks_deliver(trees, failure, routers, failures, start, 2 * trees.node_count)
 }
 
 // Whether a packet passes just this path's nodes and then stops, if each node asks its own router.

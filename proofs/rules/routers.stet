@@ -295,40 +295,6 @@ proof fn repair_delivers(
   }
 }
 
-proof fn primary_hops_deliver(
-  trees: Trees,
-  failure: Failure,
-  routers: [Trees],
-  failures: [Failure],
-  at: Size,
-  hops_left: Int,
-) {
-  require have_same_failure(trees, failure, routers, failures), at < routers.size
-  require trees.primary.depth(at) + trees.node_count <= hops_left
-  require routers[at].is_spared(at, failures[at])
-  claim is_delivered(routers, failures, at, none, hops_left)
-  decreases trees.primary.depth(at)
-
-  router = routers[at]
-  primary_lengths_agree(trees, router, at)
-  prove failures[at] != :node(at)
-  if router.primary_hop(at) is some(hop) {
-    if is_blocked(hop, failures[at]) {
-      repair_delivers(trees, failure, routers, failures, at, hop, hops_left)
-    } else {
-      next_node_is_spared(router, at, hop, failures[at])
-      routers_agree_on_who_is_spared(
-        router,
-        failures[at],
-        routers[hop.node],
-        failures[hop.node],
-        hop.node,
-      )
-      primary_hops_deliver(trees, failure, routers, failures, hop.node, hops_left - 1)
-    }
-  }
-}
-
 // How many nodes numbered below `end` are nearer the root than this one. Each pick makes that
 // fewer.
 spec fn count_nearer(trees: Trees, node: Int, end: Int) -> Int {
@@ -388,6 +354,10 @@ proof fn picks_deliver(
   require count_nearer(trees, at, trees.node_count) + trees.node_count <= hops_left
   require routers[at].is_spared(at, failures[at])
   claim is_always_delivered(routers, failures, at, hops_left)
+
+  // A router that uses only its first hop is one that always picks it.
+  claim is_delivered(routers, failures, at, none, hops_left)
+
   decreases count_nearer(trees, at, trees.node_count)
 
   router = routers[at]
@@ -397,6 +367,7 @@ proof fn picks_deliver(
   prove every hop in router.primary_hops(at) {
     if not is_blocked(hop, failures[at]) {
       is_always_delivered(routers, failures, hop.node, hops_left - 1)
+        and is_delivered(routers, failures, hop.node, none, hops_left - 1)
     }
   } by {
     open_pick_gets_nearer(trees, failure, routers, failures, at, hop)
