@@ -257,7 +257,7 @@ Primary hops come from a breadth-first search over the hops that are on cheapest
 Building takes O(m log m) time for m edges, plus linear time in the nodes. For a million nodes, bench/main.stet measures about a second on a grid, and 6 on a random network of three million edges, in 0.6 GB. Even a node with no edges takes about 100 bytes, so put a limit of your own on a node count from outside. After building, `path`, `primary_path`, `primary_hops` and `trip` take time in proportion to their hops, and every other call takes constant time.
 
 ## What's proved
-These hold for every network of up to 2^30 nodes and edges, with edge costs from 0 to 2^32 - 1. The claims are in redblue.stet, rules/ and proved.stet.
+These hold for every network of up to 2^30 nodes and edges, with edge costs from 0 to 2^32 - 1. The claims are in redblue.stet and rules/.
 
 **Calls**
 - `Trees.new` always ends, and never panics (but see "Ruling out panics"). It fails only for the reasons in the table, and reports the size first, then the root, and then the first bad edge.

@@ -26,7 +26,7 @@ grep -F '`new` may panic' "$folder/refusal"
 # The way that works also does for a program that makes every call, on any numbers.
 {
   grep '^must ' "$package/examples/no_panics.stet"
-  sed 's|^import ./redblue |import net/redblue |' "$package/proved.stet"
+  sed 's|^import ../redblue |import net/redblue |' "$package/rules/no_panics.stet"
   echo 'fn main() { Console.print("{ask_about_any_numbers(1, [], 0, 0, :red, true, 0)}") }'
 } > src/main.stet
 stet release
