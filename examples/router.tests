@@ -1,7 +1,8 @@
 import random
 import redblue { Failure }
 import system { FakeLog, FakeStdout }
-import ../tests/model { Network, network_of }
+import ../tests/model { distances_after }
+import ../tests/networks { Network, network_of }
 import ../tests/shapes { grid }
 
 test "it gets packets around the ring at each stage of a changeover" {
@@ -75,7 +76,7 @@ test "a packet arrives just if it has a way left, whatever its flow" (
   routers = routers_of(network)
   for failure in network.failures() {
     down = down_after(links_of(network), [failure])
-    for start, distance_left in network.distances(failure) {
+    for start, distance_left in distances_after(network, failure) {
       if failure == :node(start) { continue }
       taken = journey(routers, start, routers[start].begin(flow), down)
       expect taken.end == if distance_left is none { :dropped } else { :arrived }
@@ -210,7 +211,8 @@ test "no packet loops, however far each router has got and whatever is down" (
 fn Generation.connects(self, node: Size, down: [Text]) -> Bool {
   edges = @links.filter(link => not down.has(link.name)).map(link => link.edge)
   node < @node_count
-    and Network { node_count: @node_count, edges, root: @root }.distances(none)[node] is not none
+    and distances_after(Network { node_count: @node_count, edges, root: @root }, none)[node]
+      is not none
 }
 
 data Flight { start: Size, at: Size, packet: Packet, hops: Size = 0 }

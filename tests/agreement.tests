@@ -4,7 +4,8 @@
 // router that has them and one that has these.
 import random
 import redblue { Color, Edge }
-import ./model { Network }
+import ./model { in_sorted_form }
+import ./networks { Network }
 import ./shapes { complete, grid, wheel }
 
 // Draws each node of a grid as an arrow toward its next hop.
@@ -70,14 +71,14 @@ test "irregular networks with few different costs always get the same trees" {
 }
 
 test "a list in sorted form always gets the same trees" {
-  expect grid(30).sorted().fingerprint() == 137_897_081
-  expect Network { ..grid(30), root: 15 * 30 + 15 }.sorted().fingerprint() == 950_611_070
-  expect wheel(100).sorted().fingerprint() == 470_556_002
-  expect Network { ..wheel(100), root: 50 }.sorted().fingerprint() == 824_106_499
-  expect complete(20).sorted().fingerprint() == 1_901_031
-  expect tangle(600, [1]).sorted().fingerprint() == 240_562_327
-  expect tangle(600, [0, 1, 2]).sorted().fingerprint() == 761_285_071
-  expect tangle(3000, [0]).sorted().fingerprint() == 299_899_820
-  expect tangle(3000, [1]).sorted().fingerprint() == 924_357_671
-  expect tangle(3000, [0, 1, 2]).sorted().fingerprint() == 163_511_141
+  expect in_sorted_form(grid(30)).fingerprint() == 137_897_081
+  expect in_sorted_form(Network { ..grid(30), root: 15 * 30 + 15 }).fingerprint() == 950_611_070
+  expect in_sorted_form(wheel(100)).fingerprint() == 470_556_002
+  expect in_sorted_form(Network { ..wheel(100), root: 50 }).fingerprint() == 824_106_499
+  expect in_sorted_form(complete(20)).fingerprint() == 1_901_031
+  expect in_sorted_form(tangle(600, [1])).fingerprint() == 240_562_327
+  expect in_sorted_form(tangle(600, [0, 1, 2])).fingerprint() == 761_285_071
+  expect in_sorted_form(tangle(3000, [0])).fingerprint() == 299_899_820
+  expect in_sorted_form(tangle(3000, [1])).fingerprint() == 924_357_671
+  expect in_sorted_form(tangle(3000, [0, 1, 2])).fingerprint() == 163_511_141
 }

@@ -1,7 +1,8 @@
 // Each router lists the links as it happened to learn them, and they all still have to agree.
 import random
 import redblue { Color, Detour, Edge, Failure, Hop, Length, Trees }
-import ./model { Network, network_of }
+import ./model { distances_after, in_sorted_form, numbers_in_sorted_order }
+import ./networks { Network, network_of }
 import ./shapes { grid }
 
 // The next hop of each node that has one, as a node and an edge.
@@ -70,7 +71,7 @@ fn Network.router(self, edit rng: random.Rng) -> Router {
 fn Network.expect_delivery(self, edit rng: random.Rng) {
   var routers = List<Trees>()
   for _ in 0..@node_count { routers.push(@router(edit rng).trees) }
-  sorted = @sorted().trees()
+  sorted = in_sorted_form(self).trees()
   for from in 0..@node_count {
     for color in Color.all {
       var at = from
@@ -114,8 +115,8 @@ test "any list gets its sorted form's answers, under its own numbers" (
 ) {
   network = small_network(ends, root)
   trees = network.trees()
-  sorted = network.sorted().trees()
-  numbers = network.numbers_in_sorted_order()
+  sorted = in_sorted_form(network).trees()
+  numbers = numbers_in_sorted_order(network)
   expect trees.edges == network.edges
   for node in 0..network.node_count {
     for color in Color.all {
@@ -200,7 +201,7 @@ fn Network.expect_repairs(self, edit rng: random.Rng) -> Size {
   for _ in 0..@node_count { routers.push(@router(edit rng)) }
   for failure in @failures() {
     if failure == :node(@root) { continue }
-    for start, distance_left in @distances(failure) {
+    for start, distance_left in distances_after(self, failure) {
       if failure == :node(start) { continue }
       has_arrived = arrives(routers, start, failure)
       expect has_arrived == (distance_left is not none)
@@ -215,7 +216,7 @@ fn Network.expect_sharing(self, edit rng: random.Rng) {
   var routers = List<Router>()
   for _ in 0..@node_count { routers.push(@router(edit rng)) }
   for failure in @failures() {
-    for start, distance_left in @distances(failure) {
+    for start, distance_left in distances_after(self, failure) {
       if failure == :node(start) { continue }
       expect always_arrives(routers, start, failure, []) == (distance_left is not none)
     }

@@ -1,47 +1,35 @@
-// The rules of NOTES.md, checked the slow and obvious way: break each thing, and search what's
-// left.
+// The slow model. It checks the rules of NOTES.md the obvious way: break each thing, and search
+// what's left.
 import redblue {
   Color, Detour, Edge, Failure, Guarded, Hop, Impact, Length, Outcome, Repair, Switch, Trees, Trip,
 }
-
-pub data Network { node_count: Size, edges: List<Edge>, root: Size = 0 }
-
-pub fn network_of(node_count: Size, pairs: [(Int, Int)]) -> Network {
-  Network { node_count, edges: pairs.map(((a, b)) => Edge { a, b }) }
-}
-
-pub fn Network.trees(self) -> Trees { Trees.new(@node_count, @edges, @root) }
+import ./networks { Network }
 
 // The edges' numbers, by lower node, then higher node, then cost, and then their order in the list.
-pub fn Network.numbers_in_sorted_order(self) -> List<Size> {
-  List<Size>.filled_by(@edges.size, number => number).sorted_by(number => {
-    edge = @edges[number]
+pub fn numbers_in_sorted_order(network: Network) -> List<Size> {
+  List<Size>.filled_by(network.edges.size, number => number).sorted_by(number => {
+    edge = network.edges[number]
     (min(edge.a, edge.b), max(edge.a, edge.b), edge.cost, number)
   })
 }
 
 // The same network, with its list in sorted form.
-pub fn Network.sorted(self) -> Network {
-  edges = @numbers_in_sorted_order().map(number => {
-    edge = @edges[number]
+pub fn in_sorted_form(network: Network) -> Network {
+  edges = numbers_in_sorted_order(network).map(number => {
+    edge = network.edges[number]
     Edge { a: min(edge.a, edge.b), b: max(edge.a, edge.b), cost: edge.cost }
   })
 
-  Network { ..self, edges }
-}
-
-pub fn Network.failures(self) -> List<Failure> {
-  List<Failure>.filled_by(@node_count, node => :node(node))
-    + List<Failure>.filled_by(@edges.size, edge => :edge(edge))
+  Network { ..network, edges }
 }
 
 // The cost of each node's cheapest path to the root, if it has one.
-pub fn Network.distances(self, failure: Failure?) -> List<Int?> {
-  var distances = List<Int?>.filled(@node_count, none), has_changed = true
-  if failure != :node(@root) { distances[@root] = 0 }
+pub fn distances_after(network: Network, failure: Failure?) -> List<Int?> {
+  var distances = List<Int?>.filled(network.node_count, none), has_changed = true
+  if failure != :node(network.root) { distances[network.root] = 0 }
   while has_changed {
     has_changed = false
-    for index, edge in @edges {
+    for index, edge in network.edges {
       for (from, to) in [(edge.a, edge.b), (edge.b, edge.a)] {
         rest = distances[to] else continue
         if failure == :edge(index) or failure == :node(from) { continue }
@@ -196,23 +184,26 @@ fn Network.impact_of(self, trees: Trees, failure: Failure) -> Impact {
   Impact { rerouted: extra_costs.size, cut_off, greatest_extra_cost: extra_costs.max() else 0 }
 }
 
-pub fn Network.expect_rules(self) {
-  trees = @trees()
-  distances = @distances(none)
-  paths = List.filled_by(@node_count, node => Color.all.map(color => @follow(trees, node, color)))
-  for node, distance in distances { @expect_paths(trees, node, paths[node], distance) }
-  primary_paths = @primary_paths()
+pub fn expect_rules(network: Network) {
+  trees = network.trees()
+  distances = distances_after(network, none)
+  paths = List.filled_by(
+    network.node_count,
+    node => Color.all.map(color => network.follow(trees, node, color)),
+  )
+  for node, distance in distances { network.expect_paths(trees, node, paths[node], distance) }
+  primary_paths = network.primary_paths()
   expect_no_loop(trees)
   for node, path in primary_paths {
-    @expect_primary_path(trees, node, path)
-    expect trees.primary_hops(node) == @primary_hops_of(node, primary_paths)
+    network.expect_primary_path(trees, node, path)
+    expect trees.primary_hops(node) == network.primary_hops_of(node, primary_paths)
     expect trees.primary_hops(node).first() == trees.primary_hop(node)
-    expect trees.repair(node) == @repair_of(node, path, paths[node])
+    expect trees.repair(node) == network.repair_of(node, path, paths[node])
   }
 
-  for failure in @failures() {
-    expect trees.impact(failure) == @impact_of(trees, failure)
-    for node, distance_left in @distances(failure) {
+  for failure in network.failures() {
+    expect trees.impact(failure) == network.impact_of(trees, failure)
+    for node, distance_left in distances_after(network, failure) {
       working = Color.all.filter(color => {
         distances[node] is not none and not uses_part(node, paths[node][Int(color)], failure)
       })
@@ -222,7 +213,7 @@ pub fn Network.expect_rules(self) {
       expect_survivors(trees, node, failure, working)
 
       detours = working.filter_map(color => {
-        length = @length_of(paths[node][Int(color)])
+        length = network.length_of(paths[node][Int(color)])
         Detour { color, length, extra_cost: length.cost - try distances[node] }
       })
 
@@ -230,7 +221,7 @@ pub fn Network.expect_rules(self) {
 
       // A packet is lost only if it has no way left.
       trip = trees.trip(node, failure)
-      expect trip == @trip_of(trees, node, failure)
+      expect trip == network.trip_of(trees, node, failure)
       expect (trip.outcome is :arrived(_)) == (distance_left is not none)
     }
   }

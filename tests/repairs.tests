@@ -1,6 +1,6 @@
 import redblue { Edge, Hop, Length, Repair, Trees }
 import ./cases { free_edges, parallel, ring, square, stalk, tempting, trees_of }
-import ./model { Network }
+import ./networks { Network }
 import ./shapes { grid }
 
 test "a repair guards the next node if it can, and the root can't be avoided" {

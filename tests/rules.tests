@@ -1,6 +1,7 @@
 import random
 import redblue { Edge }
-import ./model { Network, network_of }
+import ./model { expect_rules }
+import ./networks { Network, network_of }
 
 test "the rules hold in every simple network of up to five nodes" {
   for node_count in 1..=5 {
@@ -15,7 +16,7 @@ test "the rules hold in every simple network of up to five nodes" {
         if ((choice >> at) & 1) == 1 { chosen.push(pair) }
       }
 
-      network_of(node_count, chosen).expect_rules()
+      expect_rules(network_of(node_count, chosen))
     }
   }
 }
@@ -26,7 +27,7 @@ type FewEdges = List<(FewNodes, FewNodes, u32)> where it.size <= 24
 
 test "the rules hold with any edges, costs and root" (ends: FewEdges, root: FewNodes) {
   edges = ends.map(((a, b, cost)) => Edge { a, b, cost })
-  Network { node_count: 8, edges, root }.expect_rules()
+  expect_rules(Network { node_count: 8, edges, root })
 }
 
 type FewCosts = u32 where it <= 2
@@ -34,7 +35,7 @@ type CheapEdges = List<(FewNodes, FewNodes, FewCosts)> where it.size <= 24
 
 test "the rules hold where many paths cost the same" (ends: CheapEdges, root: FewNodes) {
   edges = ends.map(((a, b, cost)) => Edge { a, b, cost })
-  Network { node_count: 8, edges, root }.expect_rules()
+  expect_rules(Network { node_count: 8, edges, root })
 }
 
 // Few edges, between nodes with nearby numbers, make for many blocks and long ears.
@@ -47,5 +48,5 @@ test "the rules hold in larger, sparse networks" (seed: u32) {
     edges.push(Edge { a, b: (a + 1 + rng.below(reach)) % node_count, cost: u32(rng.below(6)) })
   }
 
-  Network { node_count, edges, root: rng.below(node_count) }.expect_rules()
+  expect_rules(Network { node_count, edges, root: rng.below(node_count) })
 }

@@ -1,7 +1,7 @@
 // Networks that several tests and scripts use.
 import random
 import redblue { Edge, Failure }
-import ./model { Network, network_of }
+import ./networks { Network, network_of }
 
 pub fn grid(side: Size) -> Network {
   var pairs = List<(Int, Int)>()

@@ -1,7 +1,7 @@
 // No bound on the detours is promised. These tests notice if a change makes them longer.
 import random
 import redblue { Color, Edge }
-import ./model { Network }
+import ./networks { Network }
 import ./shapes { grid, wheel }
 
 // The cost of all the red and blue paths, as a percentage of the cost of the cheapest paths.

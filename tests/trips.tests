@@ -1,6 +1,6 @@
 import redblue { Failure, Hop, Impact, Length, Switch, Trip }
 import ./cases { hub, parallel, ring, stalk, tempting, trees_of }
-import ./model { Network, network_of }
+import ./networks { Network, network_of }
 
 // Each hop as a node and an edge.
 fn hops_of(trip: Trip) -> List<(Int, Int)> { trip.hops.map(hop => (Int(hop.node), Int(hop.edge))) }
