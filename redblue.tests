@@ -1,11 +1,12 @@
-fn edges_of(pairs: [(Int, Int)]) -> List<Edge> { pairs.map(((a, b)) => Edge { a, b }) }
+import ./tests/cases { kite }
+import ./tests/networks { network_of }
 
 test "a root or an edge outside the network is refused" {
   expect Trees.new(0, [], 0) fails :bad_root(0)
   expect Trees.new(2, [], 2) fails :bad_root(2)
   expect Trees.new(2, [], -1) fails :bad_root(-1)
-  expect Trees.new(2, edges_of([(0, 1), (1, 2), (2, 2)]), 0) fails :bad_edge(1)
-  expect Trees.new(2, edges_of([(-1, 1)]), 0) fails :bad_edge(0)
+  expect network_of(2, [(0, 1), (1, 2), (2, 2)]).trees() fails :bad_edge(1)
+  expect network_of(2, [(-1, 1)]).trees() fails :bad_edge(0)
   expect Trees.new((1 << 30) + 1, [], 0) fails :too_large
 }
 
@@ -15,7 +16,7 @@ test "a node count that's negative or huge is refused" {
 }
 
 test "of several problems, the size is reported first, then the root, then the first bad edge" {
-  edges = edges_of([(0, 1), (0, -1), (-1, 0)])
+  edges = network_of(2, [(0, 1), (0, -1), (-1, 0)]).edges
   expect Trees.new((1 << 30) + 1, edges, -1) fails :too_large
   expect Trees.new(2, edges, -1) fails :bad_root(-1)
   expect Trees.new(2, edges, 0) fails :bad_edge(1)
@@ -35,15 +36,12 @@ test "the root has an empty path, and a node that's cut off has none" {
 }
 
 test "parallel edges protect each other" {
-  trees = Trees.new(2, edges_of([(0, 1), (0, 1)]), 0)
+  trees = network_of(2, [(0, 1), (0, 1)]).trees()
   expect trees.next_hop(1, :red)?.edge != trees.next_hop(1, :blue)?.edge
 }
 
-// A triangle, with node 3 hanging from node 2 by a bridge.
-fn kite() -> Trees { Trees.new(4, edges_of([(0, 1), (1, 2), (2, 0), (2, 3)]), 0) }
-
 test "one color survives a failure that can be avoided" {
-  trees = kite()
+  trees = kite().trees()
   :only(color) = trees.survivors(3, :edge(2)) else panic("one color should survive")
   expect trees.next_hop(2, color) == Hop { node: 1, edge: 1 }
   expect trees.survivors(3, :node(1)) is :only(other) and other != color
@@ -51,18 +49,19 @@ test "one color survives a failure that can be avoided" {
 }
 
 test "no color survives the loss of a bridge, a cut node, the node itself or the root" {
-  expect kite().survivors(3, each(Failure.edge(3), :node(2), :node(3), :node(0))) == :neither
+  expect kite().trees().survivors(3, each(Failure.edge(3), :node(2), :node(3), :node(0)))
+    == :neither
 }
 
 test "a failure has to be of something in the network" {
-  trees = kite()
+  trees = kite().trees()
   expect trees.has(:node(3)) and trees.has(:edge(3))
   expect not trees.has(:node(4)) and not trees.has(:edge(4))
 }
 
 test "a number far outside the network isn't one of its nodes or edges" {
   number: Int = each(-1, Int.min_value(), Int.max_value())
-  expect not kite().has(:node(number)) and not kite().has(:edge(number))
+  expect not kite().trees().has(:node(number)) and not kite().trees().has(:edge(number))
 }
 
 test "a detour is measured against the cheapest path before the failure" {

@@ -1,5 +1,6 @@
 import ./network { Hop }
 import ./seats { Way }
+import ./tests/cases { kite }
 
 // Each hop is a node and an edge.
 fn seat(gate: Size, rank: Size, red: (Size, Size), blue: (Size, Size)) -> Seat? {
@@ -11,11 +12,7 @@ fn seat(gate: Size, rank: Size, red: (Size, Size), blue: (Size, Size)) -> Seat? 
   }
 }
 
-// A triangle, with node 3 hanging from node 2 by a bridge, and node 4 cut off.
-fn kite() -> List<Edge> {
-  [(0, 1), (1, 2), (2, 0), (2, 3)].map(((a, b)) => Edge { a, b })
-}
-
+// A fifth node is cut off from the kite.
 fn kite_seats() -> List<Seat?> {
   [none, seat(0, 0, (0, 0), (2, 1)), seat(0, 1, (1, 1), (0, 2)), seat(2, 2, (2, 3), (2, 3)), none]
 }
@@ -23,10 +20,10 @@ fn kite_seats() -> List<Seat?> {
 fn is_sound_with(node: Size, changed: Seat?) -> Bool {
   var seats = kite_seats()
   seats[node] = changed
-  is_sound(kite(), 0, seats)
+  is_sound(kite().edges, 0, seats)
 }
 
-test "good seats pass" { expect is_sound(kite(), 0, kite_seats()) }
+test "good seats pass" { expect is_sound(kite().edges, 0, kite_seats()) }
 
 test "a hop against the order, or over the wrong edge, is caught" {
   expect not is_sound_with(1, seat(0, 0, (2, 1), (0, 0)))
@@ -35,11 +32,11 @@ test "a hop against the order, or over the wrong edge, is caught" {
 
 test "a shared edge that isn't a bridge is caught" {
   expect not is_sound_with(1, seat(0, 0, (0, 0), (0, 0)))
-  expect not is_sound(kite() + [Edge { a: 3, b: 2 }], 0, kite_seats())
+  expect not is_sound(kite().edges + [Edge { a: 3, b: 2 }], 0, kite_seats())
 }
 
 test "a gate that can be avoided is caught" {
-  edges = kite() + [Edge { a: 3, b: 2 }]
+  edges = kite().edges + [Edge { a: 3, b: 2 }]
   var seats = kite_seats()
   seats[3] = seat(2, 2, (2, 3), (2, 4))
   expect is_sound(edges, 0, seats)
@@ -48,5 +45,5 @@ test "a gate that can be avoided is caught" {
 
 test "a connected node with no seat is caught" {
   expect not is_sound_with(3, none)
-  expect not is_sound(kite() + [Edge { a: 4, b: 0 }], 0, kite_seats())
+  expect not is_sound(kite().edges + [Edge { a: 4, b: 0 }], 0, kite_seats())
 }

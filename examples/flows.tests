@@ -1,4 +1,5 @@
 import system { FakeLog, FakeStdout }
+import ../tests/cases { square }
 
 test "it sends flows 0 to 3 to nodes 1, 2, 1 and 2" {
   var stdout = FakeStdout.new()
@@ -12,11 +13,6 @@ test "it sends flows 0 to 3 to nodes 1, 2, 1 and 2" {
   ]
 }
 
-fn square() -> Trees {
-  edges = [Edge { a: 0, b: 1 }, Edge { a: 0, b: 2 }, Edge { a: 1, b: 3 }, Edge { a: 2, b: 3 }]
-  Trees.new(4, edges, root: 0)
-}
-
 test "it picks a hop for a large hash, but none at the root" {
   (flow, node) = each(
     (u64(72057594037927937), 2),
@@ -24,8 +20,8 @@ test "it picks a hop for a large hash, but none at the root" {
     (u64(1) << 63, 1),
     (u64.max_value(), 2),
   )
-  expect pick(square().primary_hops(3), flow)?.node == node
-  expect pick(square().primary_hops(0), flow) is none
+  expect pick(square().trees().primary_hops(3), flow)?.node == node
+  expect pick(square().trees().primary_hops(0), flow) is none
 }
 
 type FewHops = List<Hop> where it.size <= 20

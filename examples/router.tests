@@ -1,8 +1,9 @@
 import random
 import redblue { Failure }
 import system { FakeLog, FakeStdout }
+import ../tests/cases { ring }
 import ../tests/model { distances_after }
-import ../tests/networks { Network, network_of }
+import ../tests/networks { Network, network_of, network_with_costs }
 import ../tests/shapes { grid }
 
 test "it gets packets around the ring at each stage of a changeover" {
@@ -85,8 +86,6 @@ test "a packet arrives just if it has a way left, whatever its flow" (
   }
 }
 
-fn ring() -> Network { network_of(5, [(0, 1), (1, 2), (2, 3), (3, 4), (0, 4)]) }
-
 // Generation 2 lacks link 0, which is down.
 fn ring_routers(rebuilt: [Size]) -> List<Router> {
   var routers = routers_of(ring())
@@ -137,19 +136,18 @@ test "a packet goes to its own generation's root after the root has moved" {
   expect after.end == :arrived and after.nodes() == [4, 3]
 }
 
-fn kite(cost: u32) -> Network {
-  var network = network_of(4, [(0, 1), (0, 2), (1, 2), (1, 3), (2, 3)])
-  network.edges[2].cost = cost
-  network
+// A square, with a link at this cost between nodes 1 and 2.
+fn diamond(cost: u32) -> Network {
+  network_with_costs(4, [(0, 1, 1), (0, 2, 1), (1, 2, cost), (1, 3, 1), (2, 3, 1)])
 }
 
 test "a packet keeps to its own generation's colors after a cost has changed" {
-  var routers = routers_of(kite(2))
-  routers[1].build(2, 4, links_of(kite(3)), root: 0)
+  var routers = routers_of(diamond(2))
+  routers[1].build(2, 4, links_of(diamond(3)), root: 0)
   early = journey(routers, 1, routers[1].begin(0), ["0"])
   expect early.end == :arrived and early.nodes() == [2, 0] and early.color == :blue
 
-  for edit router in routers { router.build(2, 4, links_of(kite(3)), root: 0) }
+  for edit router in routers { router.build(2, 4, links_of(diamond(3)), root: 0) }
   expect journey(routers, 1, Packet { generation: 1, flow: 0 }, ["0"]) == early
   later = journey(routers, 1, Packet { generation: 2, flow: 0 }, ["0"])
   expect later.end == :arrived and later.nodes() == [3, 2, 0] and later.color == :red

@@ -1,8 +1,8 @@
 import redblue { Hop, Length }
-import ./cases { free_edges, parallel, ring, square, stalk, tempting }
+import ./cases { free_edges, parallel, ring, stalk, tempting, uneven_square }
 
 test "in a ring, each node goes the short way around" {
-  trees = ring()
+  trees = ring().trees()
   expect [1, 2, 3, 4].map(node => trees.primary_hop(node)) == [
     Hop { node: 0, edge: 0 },
     Hop { node: 1, edge: 1 },
@@ -12,7 +12,7 @@ test "in a ring, each node goes the short way around" {
 }
 
 test "the root has an empty primary path, and a node that's cut off has none" {
-  trees = stalk()
+  trees = stalk().trees()
   expect trees.primary_hop(0) is none and trees.primary_path(0) is some([])
   expect trees.primary_length(0) == Length { hops: 0, cost: 0 }
   expect trees.primary_hop(4) is none and trees.primary_path(4) is none
@@ -20,13 +20,13 @@ test "the root has an empty primary path, and a node that's cut off has none" {
 }
 
 test "a cheaper path beats one with fewer hops" {
-  trees = free_edges()
+  trees = free_edges().trees()
   expect trees.primary_hop(3) == Hop { node: 1, edge: 4 }
   expect trees.primary_length(3) == Length { hops: 3, cost: 1 }
 }
 
 test "of equally cheap paths, the one with the fewest hops is taken" {
-  trees = tempting()
+  trees = tempting().trees()
   expect trees.primary_hop(1) == Hop { node: 4, edge: 3 }
   expect trees.primary_path(1)
     == [Hop { node: 4, edge: 3 }, Hop { node: 3, edge: 6 }, Hop { node: 0, edge: 0 }]
@@ -34,9 +34,9 @@ test "of equally cheap paths, the one with the fewest hops is taken" {
 }
 
 test "of those, the one with the lowest next node is taken" {
-  expect square().primary_hop(3) == Hop { node: 1, edge: 2 }
+  expect uneven_square().trees().primary_hop(3) == Hop { node: 1, edge: 2 }
 }
 
 test "of those, the one with the earliest edge is taken" {
-  expect parallel().primary_hop(1) == Hop { node: 0, edge: 1 }
+  expect parallel().trees().primary_hop(1) == Hop { node: 0, edge: 1 }
 }

@@ -1,10 +1,10 @@
 import redblue { Edge, Hop, Length, Repair, Trees }
-import ./cases { free_edges, parallel, ring, square, stalk, tempting, trees_of }
-import ./networks { Network }
+import ./cases { free_edges, parallel, ring, stalk, tempting, uneven_square }
+import ./networks { Network, network_with_costs }
 import ./shapes { grid }
 
 test "a repair guards the next node if it can, and the root can't be avoided" {
-  trees = ring()
+  trees = ring().trees()
   expect trees.repair(1)
     == Repair { color: :blue, guards: :edge, length: Length { hops: 4, cost: 4 }, extra_cost: 3 }
   expect trees.repair(2)
@@ -12,15 +12,15 @@ test "a repair guards the next node if it can, and the root can't be avoided" {
 }
 
 test "a repair toward a cut node guards the edge alone" {
-  expect stalk().repair(2) is some(Repair { color: :blue, guards: :edge, .. })
+  expect stalk().trees().repair(2) is some(Repair { color: :blue, guards: :edge, .. })
 }
 
 test "there's no repair at the root, across a bridge, or for a node that's cut off" {
-  expect stalk().repair(each(0, 1, 4)) is none
+  expect stalk().trees().repair(each(0, 1, 4)) is none
 }
 
 test "guarding the node comes before cost" {
-  trees = tempting()
+  trees = tempting().trees()
   expect trees.repair(1)
     == Repair { color: :red, guards: :node, length: Length { hops: 2, cost: 10 }, extra_cost: 3 }
   expect trees.detour(1, :edge(3))?.color == :blue
@@ -28,16 +28,17 @@ test "guarding the node comes before cost" {
 }
 
 test "a repair can cost nothing extra" {
-  expect square().repair(3) is some(Repair { color: :blue, guards: :node, extra_cost: 0, .. })
+  expect uneven_square().trees().repair(3)
+    is some(Repair { color: :blue, guards: :node, extra_cost: 0, .. })
 }
 
 test "a parallel edge repairs its twin" {
-  expect parallel().repair(1)
+  expect parallel().trees().repair(1)
     == Repair { color: :red, guards: :edge, length: Length { hops: 1, cost: 2 }, extra_cost: 0 }
 }
 
 test "if both colors would do, the repair is the cheaper" {
-  trees = free_edges()
+  trees = free_edges().trees()
   expect trees.survivors(3, :node(1)) == :both
   expect trees.length(3, :red)?.cost == 5 and trees.length(3, :blue)?.cost == 3
   expect trees.repair(3) is some(Repair { color: :blue, guards: :node, extra_cost: 2, .. })
@@ -57,7 +58,15 @@ test "a repair that costs nothing extra can take many hops, which its length and
 }
 
 test "if both colors would do at the same cost, the repair is red, even with more hops" {
-  trees = trees_of(5, [(0, 3, 0), (1, 2, 1), (1, 3, 0), (1, 4, 3), (2, 3, 3), (2, 4, 1), (3, 4, 3)])
+  trees = network_with_costs(5, [
+    (0, 3, 0),
+    (1, 2, 1),
+    (1, 3, 0),
+    (1, 4, 3),
+    (2, 3, 3),
+    (2, 4, 1),
+    (3, 4, 3),
+  ]).trees()
   expect trees.primary_hop(4) == Hop { node: 2, edge: 5 }
   expect trees.survivors(4, :node(2)) == :both
   expect trees.length(4, :red) == Length { hops: 3, cost: 3 }

@@ -1,5 +1,6 @@
 import redblue { Impact, Switch, Hop, Trees }
-import ./cases { trees_of }
+import ./cases { square }
+import ./networks { network_with_costs }
 import ./shapes { grid, spindle }
 
 // Each hop in the node's list, as a node and an edge.
@@ -11,14 +12,12 @@ fn lists_of(trees: Trees) -> List<List<(Int, Int)>> {
   List.filled_by(trees.node_count, node => list_of(trees, node))
 }
 
-fn even_square() -> Trees { trees_of(4, [(0, 1, 1), (0, 2, 1), (1, 3, 1), (2, 3, 1)]) }
-
 test "the far corner of a square has two primary hops, and the root has none" {
-  expect lists_of(even_square()) == [[], [(0, 0)], [(0, 1)], [(1, 2), (2, 3)]]
+  expect lists_of(square().trees()) == [[], [(0, 0)], [(0, 1)], [(1, 2), (2, 3)]]
 }
 
 test "a packet whose pick is blocked takes the first hop in the list, and needs no color" {
-  trees = even_square()
+  trees = square().trees()
   [first, pick] = trees.primary_hops(3) else panic("node 3 should have two hops")
   expect pick.edge == 3
   expect [first] + trees.primary_hops(first.node)
@@ -28,7 +27,7 @@ test "a packet whose pick is blocked takes the first hop in the list, and needs 
 }
 
 test "trips and impacts still go by the first hop in a list" {
-  trees = even_square()
+  trees = square().trees()
   expect trees.impact(:edge(3)) == Impact { rerouted: 0, cut_off: 0, greatest_extra_cost: 0 }
   trip = trees.trip(3, :edge(2))
   expect trip.switch == Switch { node: 3, color: :red }
@@ -36,18 +35,19 @@ test "trips and impacts still go by the first hop in a list" {
 }
 
 test "the ways with the fewest hops come first" {
-  trees = trees_of(5, [(0, 1, 1), (1, 2, 1), (2, 4, 1), (0, 4, 3), (0, 3, 2), (3, 4, 1)])
+  trees = network_with_costs(5, [(0, 1, 1), (1, 2, 1), (2, 4, 1), (0, 4, 3), (0, 3, 2), (3, 4, 1)])
+    .trees()
   expect list_of(trees, 4) == [(0, 3), (3, 5), (2, 2)]
   expect list_of(trees, 2) == [(1, 1)]
 }
 
 test "then the lowest next node, and a way that costs more isn't listed" {
-  trees = trees_of(4, [(2, 3, 2), (0, 2, 1), (1, 3, 1), (0, 1, 2), (0, 3, 4)])
+  trees = network_with_costs(4, [(2, 3, 2), (0, 2, 1), (1, 3, 1), (0, 1, 2), (0, 3, 4)]).trees()
   expect list_of(trees, 3) == [(1, 2), (2, 0)]
 }
 
 test "parallel edges are separate hops, and a node that's cut off has none" {
-  trees = trees_of(3, [(1, 0, 5), (0, 1, 2), (1, 0, 2), (1, 1, 1)])
+  trees = network_with_costs(3, [(1, 0, 5), (0, 1, 2), (1, 0, 2), (1, 1, 1)]).trees()
   expect lists_of(trees) == [[], [(0, 1), (0, 2)], []]
 }
 
@@ -71,16 +71,16 @@ test "a node can have a hundred thousand primary hops" {
 }
 
 test "an edge that costs 0 is only listed by the end whose primary path has more hops" {
-  trees = trees_of(4, [(0, 2, 2), (0, 3, 1), (3, 1, 1), (1, 2, 0)])
+  trees = network_with_costs(4, [(0, 2, 2), (0, 3, 1), (3, 1, 1), (1, 2, 0)]).trees()
   expect lists_of(trees) == [[], [(2, 3), (3, 2)], [(0, 0)], [(0, 1)]]
 }
 
 test "or by the higher node, if those tie" {
-  trees = trees_of(3, [(0, 1, 1), (0, 2, 1), (1, 2, 0), (2, 1, 0)])
+  trees = network_with_costs(3, [(0, 1, 1), (0, 2, 1), (1, 2, 0), (2, 1, 0)]).trees()
   expect lists_of(trees) == [[], [(0, 0)], [(0, 1), (1, 2), (1, 3)]]
 }
 
 test "an edge that costs 0 isn't listed as a self-loop, by the root or by a node that's cut off" {
-  trees = trees_of(4, [(1, 1, 0), (0, 1, 0), (0, 0, 0), (2, 3, 0)])
+  trees = network_with_costs(4, [(1, 1, 0), (0, 1, 0), (0, 0, 0), (2, 3, 0)]).trees()
   expect lists_of(trees) == [[], [(0, 1)], [], []]
 }
