@@ -1,13 +1,9 @@
-import ./links { links_of }
-import ./shortest { shortest_tree }
-
-fn shortest_to_zero(node_count: Size, edges: [Edge]) -> Tree {
-  shortest_tree(links_of(node_count, edges), edges, 0)
-}
+import ./shortest { shortest_to_zero }
+import ./tests/networks { network_of }
 
 test "a cycle is listed just below its top, on both sides" {
   // A square hangs from node 1.
-  edges = [(0, 1), (1, 2), (1, 3), (2, 4), (3, 5), (4, 5)].map(((a, b)) => Edge { a, b })
+  edges = network_of(6, [(0, 1), (1, 2), (1, 3), (2, 4), (3, 5), (4, 5)]).edges
   cycle = Cycle { cost: 7, edge: 5 }
   expect cycles_below_tops(shortest_to_zero(6, edges), edges, 0)
     == [[], [], [cycle], [cycle], [], []]

@@ -1,9 +1,9 @@
-import ./links { links_of }
-import ./shortest { shortest_tree }
+import ./shortest { shortest_to_zero }
+import ./tests/networks { network_of }
 
 fn seats_toward_zero(node_count: Size, pairs: [(Int, Int)]) -> List<Seat?> {
-  edges = pairs.map(((a, b)) => Edge { a, b })
-  seat_nodes(edges, shortest_tree(links_of(node_count, edges), edges, 0), 0).seats
+  edges = network_of(node_count, pairs).edges
+  seat_nodes(edges, shortest_to_zero(node_count, edges), 0).seats
 }
 
 test "a ring is one ear, and its colors run opposite ways" {

@@ -1,7 +1,8 @@
 import random
 import ./links { links_of }
+import ./tests/networks { network_of }
 
-fn shortest_to_zero(node_count: Size, edges: [Edge]) -> Tree {
+pub fn shortest_to_zero(node_count: Size, edges: [Edge]) -> Tree {
   shortest_tree(links_of(node_count, edges), edges, 0)
 }
 
@@ -13,7 +14,7 @@ test "the shortest tree goes by cost, and not by hops" {
 }
 
 test "of equally short paths, the one through the lowest node and its first edge is taken" {
-  edges = [(0, 2), (0, 1), (2, 3), (1, 3), (1, 3)].map(((a, b)) => Edge { a, b })
+  edges = network_of(4, [(0, 2), (0, 1), (2, 3), (1, 3), (1, 3)]).edges
   expect shortest_to_zero(4, edges).next[3] == Hop { node: 1, edge: 3 }
 }
 

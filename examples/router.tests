@@ -3,7 +3,9 @@ import redblue { Failure }
 import system { FakeLog, FakeStdout }
 import ../tests/cases { ring }
 import ../tests/model { distances_after }
-import ../tests/networks { Network, network_of, network_with_costs }
+import ../tests/networks {
+  FewEdges, FewNodes, Network, network_of, network_with_costs, small_network,
+}
 import ../tests/shapes { grid }
 
 test "it gets packets around the ring at each stage of a changeover" {
@@ -57,15 +59,6 @@ fn journey(routers: [Router], start: Size, sent: Packet, down: [Text]) -> Journe
   }
 
   Journey { exits, color: packet.color, end: :looped }
-}
-
-// With so few nodes and costs, ties, self-loops and edges that are alike are all common.
-type FewNodes = Int where 0 <= it < 6
-type FewCosts = u32 where it <= 2
-type FewEdges = List<(FewNodes, FewNodes, FewCosts)> where it.size <= 16
-
-fn small_network(ends: FewEdges, root: FewNodes) -> Network {
-  Network { node_count: 6, edges: ends.map(((a, b, cost)) => Edge { a, b, cost }), root }
 }
 
 test "a packet arrives just if it has a way left, whatever its flow" (

@@ -2,42 +2,38 @@
 import random
 import redblue { Color, Detour, Edge, Failure, Hop, Length, Trees }
 import ./model { distances_after, in_sorted_form, numbers_in_sorted_order }
-import ./networks { Network, network_of }
+import ./networks { FewEdges, FewNodes, Network, network_of, pairs_of, small_network }
 import ./shapes { grid }
 
-// The next hop of each node that has one, as a node and an edge.
-fn hops(trees: Trees, color: Color) -> List<(Int, Int)> {
-  var found = List<(Int, Int)>()
-  for node in 0..trees.node_count {
-    if trees.next_hop(node, color) is some(hop) { found.push((hop.node, hop.edge)) }
-  }
-
-  found
+// The next hop of each node that has one.
+fn next_hops(trees: Trees, color: Color) -> List<(Int, Int)> {
+  by_node = List.filled_by(trees.node_count, node => trees.next_hop(node, color))
+  pairs_of(by_node.filter_map(hop => hop))
 }
 
 test "it doesn't matter which end of an edge is written first" {
   middle = each((2, 1), (1, 2))
   trees = network_of(3, [(0, 1), middle, (2, 0)]).trees()
-  expect hops(trees, :red) == [(0, 0), (1, 1)]
-  expect hops(trees, :blue) == [(2, 1), (0, 2)]
+  expect next_hops(trees, :red) == [(0, 0), (1, 1)]
+  expect next_hops(trees, :blue) == [(2, 1), (0, 2)]
   expect trees.edges[1] == Edge { a: middle.0, b: middle.1 }
 }
 
 test "two edges out of order get the sorted list's trees, under their own numbers" {
   trees = network_of(5, [(0, 1), (0, 2), (0, 4), (1, 3), (3, 4), (2, 3)]).trees()
-  expect hops(trees, :red) == [(3, 3), (0, 1), (2, 5), (3, 4)]
-  expect hops(trees, :blue) == [(0, 0), (3, 5), (1, 3), (0, 2)]
+  expect next_hops(trees, :red) == [(3, 3), (0, 1), (2, 5), (3, 4)]
+  expect next_hops(trees, :blue) == [(0, 0), (3, 5), (1, 3), (0, 2)]
 }
 
 test "so does a list that runs backward" {
   trees = network_of(4, [(2, 3), (1, 3), (1, 2), (0, 3), (0, 2), (0, 1)]).trees()
-  expect hops(trees, :red) == [(0, 5), (1, 2), (1, 1)]
-  expect hops(trees, :blue) == [(2, 2), (0, 4), (0, 3)]
+  expect next_hops(trees, :red) == [(0, 5), (1, 2), (1, 1)]
+  expect next_hops(trees, :blue) == [(2, 2), (0, 4), (0, 3)]
 }
 
 test "parallel edges are sorted by cost, and a failure names the caller's edge" {
   trees = Trees.new(2, [Edge { a: 1, b: 0, cost: 5 }, Edge { a: 0, b: 1, cost: 2 }], 0)
-  expect hops(trees, :red) == [(0, 0)] and hops(trees, :blue) == [(0, 1)]
+  expect next_hops(trees, :red) == [(0, 0)] and next_hops(trees, :blue) == [(0, 1)]
   expect trees.survivors(1, :edge(1)) == :only(:red)
   expect trees.detour(1, :edge(1))
     == Detour { color: :red, length: Length { hops: 1, cost: 5 }, extra_cost: 3 }
@@ -45,7 +41,7 @@ test "parallel edges are sorted by cost, and a failure names the caller's edge" 
 
 test "edges that are alike in ends and cost keep the caller's order" {
   trees = network_of(2, [(0, 1), each((1, 0), (0, 1))]).trees()
-  expect hops(trees, :red) == [(0, 1)] and hops(trees, :blue) == [(0, 0)]
+  expect next_hops(trees, :red) == [(0, 1)] and next_hops(trees, :blue) == [(0, 0)]
 }
 
 test "the first bad edge is the first in the caller's list" {
@@ -89,15 +85,6 @@ fn Network.expect_delivery(self, edit rng: random.Rng) {
 test "a packet crosses a grid whose routers each have their own list" {
   var rng = random.new(each(1, 2, 3, 4, 5))
   grid(8).expect_delivery(edit rng)
-}
-
-// With so few nodes and costs, ties, self-loops and edges that are alike are all common.
-type FewNodes = Int where 0 <= it < 8
-type FewCosts = u32 where it <= 2
-type FewEdges = List<(FewNodes, FewNodes, FewCosts)> where it.size <= 24
-
-fn small_network(ends: FewEdges, root: FewNodes) -> Network {
-  Network { node_count: 8, edges: ends.map(((a, b, cost)) => Edge { a, b, cost }), root }
 }
 
 test "a packet is delivered however each router lists the network" (

@@ -1,7 +1,7 @@
 import random
 import redblue { Edge }
 import ./model { expect_rules }
-import ./networks { Network, network_of }
+import ./networks { FewEdges, FewNodes, Network, network_of, small_network }
 
 test "the rules hold in every simple network of up to five nodes" {
   for node_count in 1..=5 {
@@ -21,21 +21,15 @@ test "the rules hold in every simple network of up to five nodes" {
   }
 }
 
-// With so few nodes, parallel edges and self-loops are common.
-type FewNodes = Int where 0 <= it < 8
-type FewEdges = List<(FewNodes, FewNodes, u32)> where it.size <= 24
+type EdgesAtAnyCost = List<(FewNodes, FewNodes, u32)> where it.size <= 24
 
-test "the rules hold with any edges, costs and root" (ends: FewEdges, root: FewNodes) {
+test "the rules hold with any edges, costs and root" (ends: EdgesAtAnyCost, root: FewNodes) {
   edges = ends.map(((a, b, cost)) => Edge { a, b, cost })
   expect_rules(Network { node_count: 8, edges, root })
 }
 
-type FewCosts = u32 where it <= 2
-type CheapEdges = List<(FewNodes, FewNodes, FewCosts)> where it.size <= 24
-
-test "the rules hold where many paths cost the same" (ends: CheapEdges, root: FewNodes) {
-  edges = ends.map(((a, b, cost)) => Edge { a, b, cost })
-  expect_rules(Network { node_count: 8, edges, root })
+test "the rules hold where many paths cost the same" (ends: FewEdges, root: FewNodes) {
+  expect_rules(small_network(ends, root))
 }
 
 // Few edges, between nodes with nearby numbers, make for many blocks and long ears.

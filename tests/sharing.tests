@@ -1,15 +1,10 @@
 import redblue { Impact, Switch, Hop, Trees }
 import ./cases { square }
-import ./networks { network_with_costs }
+import ./networks { network_with_costs, pairs_of }
 import ./shapes { grid, spindle }
 
-// Each hop in the node's list, as a node and an edge.
-fn list_of(trees: Trees, node: Size) -> List<(Int, Int)> {
-  trees.primary_hops(node).map(hop => (Int(hop.node), Int(hop.edge)))
-}
-
 fn lists_of(trees: Trees) -> List<List<(Int, Int)>> {
-  List.filled_by(trees.node_count, node => list_of(trees, node))
+  List.filled_by(trees.node_count, node => pairs_of(trees.primary_hops(node)))
 }
 
 test "the far corner of a square has two primary hops, and the root has none" {
@@ -37,13 +32,13 @@ test "trips and impacts still go by the first hop in a list" {
 test "the ways with the fewest hops come first" {
   trees = network_with_costs(5, [(0, 1, 1), (1, 2, 1), (2, 4, 1), (0, 4, 3), (0, 3, 2), (3, 4, 1)])
     .trees()
-  expect list_of(trees, 4) == [(0, 3), (3, 5), (2, 2)]
-  expect list_of(trees, 2) == [(1, 1)]
+  expect pairs_of(trees.primary_hops(4)) == [(0, 3), (3, 5), (2, 2)]
+  expect pairs_of(trees.primary_hops(2)) == [(1, 1)]
 }
 
 test "then the lowest next node, and a way that costs more isn't listed" {
   trees = network_with_costs(4, [(2, 3, 2), (0, 2, 1), (1, 3, 1), (0, 1, 2), (0, 3, 4)]).trees()
-  expect list_of(trees, 3) == [(1, 2), (2, 0)]
+  expect pairs_of(trees.primary_hops(3)) == [(1, 2), (2, 0)]
 }
 
 test "parallel edges are separate hops, and a node that's cut off has none" {

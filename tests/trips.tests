@@ -1,9 +1,6 @@
 import redblue { Failure, Hop, Impact, Length, Switch, Trip }
 import ./cases { hub, parallel, ring, stalk, tempting }
-import ./networks { Network, network_of, network_with_costs }
-
-// Each hop as a node and an edge.
-fn hops_of(trip: Trip) -> List<(Int, Int)> { trip.hops.map(hop => (Int(hop.node), Int(hop.edge))) }
+import ./networks { Network, network_of, network_with_costs, pairs_of }
 
 fn dropped_at_once(node: Size) -> Trip {
   Trip { hops: [], length: Length { hops: 0, cost: 0 }, switch: none, outcome: :dropped(node) }
@@ -11,7 +8,7 @@ fn dropped_at_once(node: Size) -> Trip {
 
 test "a packet switches where it meets the failure, and may go back the way it came" {
   trip = ring().trees().trip(2, :edge(0))
-  expect hops_of(trip) == [(1, 1), (2, 1), (3, 2), (4, 3), (0, 4)]
+  expect pairs_of(trip.hops) == [(1, 1), (2, 1), (3, 2), (4, 3), (0, 4)]
   expect trip.length == Length { hops: 5, cost: 5 }
   expect trip.switch == Switch { node: 1, color: :blue } and trip.outcome == :arrived(3)
 }
@@ -24,7 +21,7 @@ test "a packet that doesn't meet the failure keeps to its primary path" {
 
 test "a packet takes the repair, even where the detour is cheaper" {
   trip = tempting().trees().trip(1, :edge(3))
-  expect hops_of(trip) == [(5, 4), (0, 1)]
+  expect pairs_of(trip.hops) == [(5, 4), (0, 1)]
   expect trip.switch == Switch { node: 1, color: :red } and trip.outcome == :arrived(3)
 }
 
@@ -35,19 +32,19 @@ test "a failed edge doesn't block its twin" {
 
 test "a packet is dropped where there's no repair" {
   trip = stalk().trees().trip(2, :edge(0))
-  expect hops_of(trip) == [(1, 1)] and trip.length == Length { hops: 1, cost: 1 }
+  expect pairs_of(trip.hops) == [(1, 1)] and trip.length == Length { hops: 1, cost: 1 }
   expect trip.switch is none and trip.outcome == :dropped(1)
 }
 
 test "a packet is dropped where its color is blocked, and doesn't switch again" {
   trip = stalk().trees().trip(2, :node(1))
-  expect hops_of(trip) == [(3, 2)]
+  expect pairs_of(trip.hops) == [(3, 2)]
   expect trip.switch == Switch { node: 2, color: :blue } and trip.outcome == :dropped(3)
 }
 
 test "when the root fails, a packet finds that out twice" {
   trip = hub().trees().trip(4, :node(0))
-  expect hops_of(trip) == [(1, 3), (2, 1), (5, 4)]
+  expect pairs_of(trip.hops) == [(1, 3), (2, 1), (5, 4)]
   expect trip.switch == Switch { node: 1, color: :blue } and trip.outcome == :dropped(5)
 }
 
