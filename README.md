@@ -303,7 +303,7 @@ These hold for every network of up to 2^30 nodes and edges, with edge costs from
 - That a packet arrives during a changeover. While every router has its generation's table, the proofs above apply to that generation, but no claim follows the three steps. examples/router.tests runs them on random changes, with packets under way.
 - This page's examples, and that "A whole router" only repairs when every hop in its list is blocked. They're the programs in examples/, and test/readme.sh checks that they match. test/release.sh releases a program that rules out panics.
 - That building takes O(m log m) time, and how long the other calls take. test/growth.sh counts the work on nine shapes of network, at two sizes each, and test/large.stet runs networks of a million nodes.
-- Which trees you get, of the many that would keep the rules. tests/agreement.tests pins them for grids, wheels and other networks with many ties, so that a change can't make two versions disagree unnoticed. tests/listing.tests checks that a list gets the same hops and detours as its sorted form, even where edges are alike.
+- Which trees you get, of the many that would keep the rules. tests/agreement.tests pins them for grids, wheels and other networks with many ties, so that a change can't make two versions disagree unnoticed. tests/sorted_form.tests checks that a list gets the same hops and detours as its sorted form, even where edges are alike.
 - That detours are short, on grids and a wheel.
 - The wording of a `Problem`.
 
