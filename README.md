@@ -113,17 +113,17 @@ This one shares its traffic, and changes over to a new network:
 import net/redblue { Color, Edge, Hop, Trees }
 
 // An edge's number can differ in each generation, so a router knows its links by their names.
-data Link { name: Text, edge: Edge }
-data Exit { node: Size, link: Text }
+pub data Link { name: Text, edge: Edge }
+pub data Exit { node: Size, link: Text }
 
-data Table { is_root: Bool, primary: List<Exit>, repair: Color?, red: Exit?, blue: Exit? }
-data Packet { generation: Int, flow: u64, color: Color? = none }
-type Action = send(Exit) | deliver | drop
+pub data Table { is_root: Bool, primary: List<Exit>, repair: Color?, red: Exit?, blue: Exit? }
+pub data Packet { generation: Int, flow: u64, color: Color? = none }
+pub type Action = send(Exit) | deliver | drop
 
 // It has a table for each generation that's in use, and begins new packets with `current`.
-type Router { node: Size, tables: Map<Int, Table> = Map(), current: Int = 1 }
+pub data Router { node: Size, tables: Map<Int, Table> = Map(), current: Int = 1 }
 
-fn Router.build(edit self, generation: Int, node_count: Int, links: [Link], root: Int) {
+pub fn Router.build(edit self, generation: Int, node_count: Int, links: [Link], root: Int) {
   trees = Trees.new(node_count, links.map(link => link.edge), root)
   if not trees.has(:node(@node)) { return }
   @tables[generation] = Table {
@@ -137,10 +137,10 @@ fn Router.build(edit self, generation: Int, node_count: Int, links: [Link], root
 
 fn exit_of(hop: Hop, links: [Link]) -> Exit { Exit { node: hop.node, link: links[hop.edge].name } }
 
-fn Router.begin(self, flow: u64) -> Packet { Packet { generation: @current, flow } }
+pub fn Router.begin(self, flow: u64) -> Packet { Packet { generation: @current, flow } }
 
 // `down` has the links that don't work, whether it's the link or the neighbor that has failed.
-fn Router.forward(self, edit packet: Packet, down: [Text]) -> Action {
+pub fn Router.forward(self, edit packet: Packet, down: [Text]) -> Action {
   table = @tables.get(packet.generation) else return :drop
   if table.is_root { return :deliver }
   if packet.color is none {
@@ -300,7 +300,7 @@ These hold for every network of up to 2^30 nodes and edges, with edge costs from
 `Trees.new` also checks the red and blue hops on every call (soundness.stet), but not its other answers. That check is proved to pass, and stays for the sake of builds that skip the proofs.
 
 ## What's only tested
-- That a packet arrives during a changeover. While every router has its generation's table, the proofs above apply to that generation, but no claim follows the three steps. examples/router.tests runs them on random changes, with packets under way.
+- That a packet arrives during a changeover. While every router has its generation's table, the proofs above apply to that generation, but no claim follows the three steps. examples/changeovers.tests runs them on random changes, with packets under way.
 - This page's examples, and that "A whole router" only repairs when every hop in its list is blocked. They're the programs in examples/, and test/readme.sh checks that they match. test/release.sh releases a program that rules out panics.
 - That building takes O(m log m) time, and how long the other calls take. test/growth.sh counts the work on nine shapes of network, at two sizes each, and test/large.stet runs networks of a million nodes.
 - Which trees you get, of the many that would keep the rules. tests/agreement.tests pins them for grids, wheels and other networks with many ties, so that a change can't make two versions disagree unnoticed. tests/sorted_form.tests checks that a list gets the same hops and detours as its sorted form, even where edges are alike.

@@ -1,17 +1,17 @@
 import redblue { Color, Edge, Hop, Trees }
 
 // An edge's number can differ in each generation, so a router knows its links by their names.
-data Link { name: Text, edge: Edge }
-data Exit { node: Size, link: Text }
+pub data Link { name: Text, edge: Edge }
+pub data Exit { node: Size, link: Text }
 
-data Table { is_root: Bool, primary: List<Exit>, repair: Color?, red: Exit?, blue: Exit? }
-data Packet { generation: Int, flow: u64, color: Color? = none }
-type Action = send(Exit) | deliver | drop
+pub data Table { is_root: Bool, primary: List<Exit>, repair: Color?, red: Exit?, blue: Exit? }
+pub data Packet { generation: Int, flow: u64, color: Color? = none }
+pub type Action = send(Exit) | deliver | drop
 
 // It has a table for each generation that's in use, and begins new packets with `current`.
-type Router { node: Size, tables: Map<Int, Table> = Map(), current: Int = 1 }
+pub data Router { node: Size, tables: Map<Int, Table> = Map(), current: Int = 1 }
 
-fn Router.build(edit self, generation: Int, node_count: Int, links: [Link], root: Int) {
+pub fn Router.build(edit self, generation: Int, node_count: Int, links: [Link], root: Int) {
   trees = Trees.new(node_count, links.map(link => link.edge), root)
   if not trees.has(:node(@node)) { return }
   @tables[generation] = Table {
@@ -25,10 +25,10 @@ fn Router.build(edit self, generation: Int, node_count: Int, links: [Link], root
 
 fn exit_of(hop: Hop, links: [Link]) -> Exit { Exit { node: hop.node, link: links[hop.edge].name } }
 
-fn Router.begin(self, flow: u64) -> Packet { Packet { generation: @current, flow } }
+pub fn Router.begin(self, flow: u64) -> Packet { Packet { generation: @current, flow } }
 
 // `down` has the links that don't work, whether it's the link or the neighbor that has failed.
-fn Router.forward(self, edit packet: Packet, down: [Text]) -> Action {
+pub fn Router.forward(self, edit packet: Packet, down: [Text]) -> Action {
   table = @tables.get(packet.generation) else return :drop
   if table.is_root { return :deliver }
   if packet.color is none {
