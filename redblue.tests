@@ -77,7 +77,7 @@ test "a detour is measured against the cheapest path before the failure" {
   expect trees.detour(1, :node(0)) is none
 }
 
-test "costs add up past 32 bits" {
+test "a color's cost adds up past 32 bits" {
   cost: u32 = 0xffff_ffff
   trees = Trees.new(3, [Edge { a: 0, b: 1, cost }, Edge { a: 1, b: 2, cost }], 0)
   expect trees.length(2, each(Color.all)) == Length { hops: 2, cost: 0x1_ffff_fffe }

@@ -1,6 +1,6 @@
 import system { FakeLog, FakeStdout }
 
-test "it finds node 2's detour, and none for node 3" {
+test "the example finds node 2's detour, and none for node 3" {
   var stdout = FakeStdout.new()
   code = with Console = edit stdout, Log = FakeLog.new() { main() }
   expect code == 0

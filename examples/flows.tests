@@ -1,7 +1,7 @@
 import system { FakeLog, FakeStdout }
 import ../tests/cases { square }
 
-test "it sends flows 0 to 3 to nodes 1, 2, 1 and 2" {
+test "the example sends flows 0 to 3 to nodes 1, 2, 1 and 2" {
   var stdout = FakeStdout.new()
   code = with Console = edit stdout, Log = FakeLog.new() { main() }
   expect code == 0
@@ -13,7 +13,7 @@ test "it sends flows 0 to 3 to nodes 1, 2, 1 and 2" {
   ]
 }
 
-test "it picks a hop for a large hash, but none at the root" {
+test "a large hash picks a hop, but none at the root" {
   (flow, node) = each(
     (u64(72057594037927937), 2),
     (u64(Int.max_value()), 2),

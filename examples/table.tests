@@ -1,6 +1,6 @@
 import system { FakeLog, FakeStdout }
 
-test "it fills in node 2's table" {
+test "the example fills in node 2's table" {
   var stdout = FakeStdout.new()
   code = with Console = edit stdout, Log = FakeLog.new() { main() }
   expect code == 0

@@ -1,5 +1,5 @@
 // Routers that each compute the trees have to agree, so these tests pin how ties are broken. The
-// answers are the ones that the first version gave for each list's sorted form, under the list's
+// answers are the ones that the first version gave for each network's sorted form, under its
 // own edge numbers. Other trees could keep every other rule, but a packet could loop between a
 // router that has them and one that has these.
 import random
@@ -70,7 +70,7 @@ test "irregular networks with few different costs always get the same trees" {
   expect tangle(3000, [0, 1, 2]).fingerprint() == 8_095_934
 }
 
-test "a list in sorted form always gets the same trees" {
+test "edges in sorted form always get the same trees" {
   expect in_sorted_form(grid(30)).fingerprint() == 137_897_081
   expect in_sorted_form(Network { ..grid(30), root: 15 * 30 + 15 }).fingerprint() == 950_611_070
   expect in_sorted_form(wheel(100)).fingerprint() == 470_556_002

@@ -33,10 +33,10 @@ test "of equally cheap paths, the one with the fewest hops is taken" {
   expect trees.primary_length(1) == Length { hops: 3, cost: 7 }
 }
 
-test "of those, the one with the lowest next node is taken" {
+test "of paths that tie in cost and hops, the one with the lowest next node is taken" {
   expect uneven_square().trees().primary_hop(3) == Hop { node: 1, edge: 2 }
 }
 
-test "of those, the one with the earliest edge is taken" {
+test "of paths that tie in cost, hops and next node, the one with the earliest edge is taken" {
   expect parallel().trees().primary_hop(1) == Hop { node: 0, edge: 1 }
 }

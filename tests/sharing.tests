@@ -11,17 +11,17 @@ test "the far corner of a square has two primary hops, and the root has none" {
   expect lists_of(square().trees()) == [[], [(0, 0)], [(0, 1)], [(1, 2), (2, 3)]]
 }
 
-test "a packet whose pick is blocked takes the first hop in the list, and needs no color" {
+test "a trip takes the first hop in a list, and needs no color if only a later one has failed" {
   trees = square().trees()
-  [first, pick] = trees.primary_hops(3) else panic("node 3 should have two hops")
-  expect pick.edge == 3
+  [first, second] = trees.primary_hops(3) else panic("node 3 should have two hops")
+  expect second.edge == 3
   expect [first] + trees.primary_hops(first.node)
     == [Hop { node: 1, edge: 2 }, Hop { node: 0, edge: 0 }]
   trip = trees.trip(3, :edge(3))
   expect trip.hops == [first] + trees.primary_hops(first.node) and trip.switch is none
 }
 
-test "trips and impacts still go by the first hop in a list" {
+test "trips and impacts go by the first hop in a list" {
   trees = square().trees()
   expect trees.impact(:edge(3)) == Impact { rerouted: 0, cut_off: 0, greatest_extra_cost: 0 }
   trip = trees.trip(3, :edge(2))
@@ -29,14 +29,14 @@ test "trips and impacts still go by the first hop in a list" {
   expect trip.hops == [Hop { node: 2, edge: 3 }, Hop { node: 0, edge: 1 }]
 }
 
-test "the ways with the fewest hops come first" {
+test "a list starts with the hops whose paths have the fewest hops" {
   trees = network_with_costs(5, [(0, 1, 1), (1, 2, 1), (2, 4, 1), (0, 4, 3), (0, 3, 2), (3, 4, 1)])
     .trees()
   expect pairs_of(trees.primary_hops(4)) == [(0, 3), (3, 5), (2, 2)]
   expect pairs_of(trees.primary_hops(2)) == [(1, 1)]
 }
 
-test "then the lowest next node, and a way that costs more isn't listed" {
+test "hops that tie are listed by their next node, and one that costs more isn't listed" {
   trees = network_with_costs(4, [(2, 3, 2), (0, 2, 1), (1, 3, 1), (0, 1, 2), (0, 3, 4)]).trees()
   expect pairs_of(trees.primary_hops(3)) == [(1, 2), (2, 0)]
 }
@@ -70,7 +70,7 @@ test "an edge that costs 0 is only listed by the end whose primary path has more
   expect lists_of(trees) == [[], [(2, 3), (3, 2)], [(0, 0)], [(0, 1)]]
 }
 
-test "or by the higher node, if those tie" {
+test "an edge that costs 0 is only listed by the higher node, if its ends' paths tie in hops" {
   trees = network_with_costs(3, [(0, 1, 1), (0, 2, 1), (1, 2, 0), (2, 1, 0)]).trees()
   expect lists_of(trees) == [[], [(0, 0)], [(0, 1), (1, 2), (1, 3)]]
 }

@@ -58,7 +58,7 @@ test "a packet from the failed node is dropped at once" {
   expect parallel().trees().trip(0, :node(0)) == dropped_at_once(0)
 }
 
-test "so is one from a node that was never connected" {
+test "a packet from a node that was never connected is dropped at once" {
   failure = each(
     List<Failure>.filled_by(5, node => :node(node))
       + List<Failure>.filled_by(4, edge => :edge(edge))
