@@ -1,5 +1,8 @@
 // Gives every node of a network two next hops toward a root, a red one and a blue one, whose paths
-// share no point of failure unless the network makes that unavoidable.
+// share no point of failure unless the network makes that unavoidable. While nothing has failed,
+// packets take the node's primary hops, which are on its cheapest paths. Its repair is the color to
+// switch to when those are blocked. A trip says what a failure does to one packet, and an impact
+// what it does to those from all the nodes.
 //
 //     trees = Trees.new(3, [Edge { a: 0, b: 1 }, Edge { a: 1, b: 2 }, Edge { a: 2, b: 0 }], root: 0)
 //     hop = trees.next_hop(1, :red)
@@ -14,22 +17,20 @@ pub module
 part rules/colors, rules/primary_hops, rules/trips, rules/routers
 part proofs/rules/primary_hops, proofs/rules/trips, proofs/rules/routers
 
-import ./ears { seat_nodes }
 import ./impacts {
   are_node_impacts, edge_impact, extra_cost_below, is_lost, is_saved, is_tally, node_impacts,
 }
-import ./links { links_of }
-import ./listing { SortedForm, are_renumbered, is_relisting, is_sorted_form, renumber, sorted_form }
+import ./layout { Layout, come_from_sorted_form, lay_out }
+import ./listing { SortedForm, are_renumbered, is_relisting, is_sorted_form, sorted_form }
 import ./network {
   cost_of, crosses, ends_and_cost, have_same_edges, is_blocked, is_loop_free, last_node, leads,
   max_count, runs_into, until_blocked, visits,
 }
-import ./primary { is_primary, no_way_wins_a_tie, primary_tree, wins_tie }
+import ./primary { is_primary, no_way_wins_a_tie, wins_tie }
 import ./repairs { Routes }
 import ./seats { Seat }
 import ./sharing { HopLists, belongs, goes_before, is_list_of }
-import ./shortcuts { take_shortcuts }
-import ./shortest { is_attached, no_way_is_cheaper, route_reaches_root, shortest_tree }
+import ./shortest { is_attached, no_way_is_cheaper, route_reaches_root }
 import ./soundness { Plan, color_tree, is_sound }
 import ./tree { Tree, adds_costs }
 import ./trips { is_trip, send_packet, stop, walk }
@@ -85,11 +86,7 @@ pub type Trees {
   claim @hop_lists.node_count() == @node_count and @hop_lists.are_for(@primary, @edges)
   claim adds_costs(@edges, @red.next, @red.lengths)
     and adds_costs(@edges, @blue.next, @blue.lengths)
-  claim @node_impacts.size == @node_count
-    and are_node_impacts(
-      Routes { edges: @edges, root: @root, primary: @primary, red: @red, blue: @blue },
-      @node_impacts,
-    )
+  claim @node_impacts.size == @node_count and are_node_impacts(@routes(), @node_impacts)
 
 // Edges may be parallel or join a node to itself, and nodes may be cut off from the root. The order
 // of the list doesn't change the trees, apart from that of edges that are alike in ends and cost,
@@ -118,19 +115,33 @@ pub fn Trees.new(node_count: Int, edges: [Edge], root: Int) -> Trees fails Probl
         == reported
   }
 
-  if node_count > max_count or edges.size > max_count { fail :too_large }
-  if not 0 <= root < node_count { fail :bad_root(root) }
-  if edges.find_where(edge => not edge.is_within(node_count)) is some(edge) { fail :bad_edge(edge) }
-
+  if problem_with(node_count, edges, root) is some(problem) { fail problem }
   sorted = sorted_form(edges)
-  var layout = lay_out(node_count, sorted.edges, root)
-  spec sorted_seats = layout.seats
-  spec sorted_primary = layout.primary
-  renumber(edit layout.seats, sorted.numbers)
-  layout.primary.renumber(sorted.numbers)
+  layout = Layout.new(node_count, proof_only(edges), root, sorted)
+  Trees.of_layout(node_count, edges, root, layout, proof_only(sorted))
+}
+
+fn problem_with(node_count: Int, edges: [Edge], root: Int) -> Problem? {
+  if node_count > max_count or edges.size > max_count { return :too_large }
+  if not 0 <= root < node_count { return :bad_root(root) }
+  :bad_edge(try edges.find_where(edge => not edge.is_within(node_count)))
+}
+
+// Works out all that the calls look up. The layout has the caller's edge numbers.
+fn Trees.of_layout(
+  node_count: Size,
+  edges: [Edge],
+  root: Size,
+  take layout: Layout,
+  sorted: ProofOnly<SortedForm>,
+) -> Trees {
+  proved require layout.is_for(node_count, edges, root)
+  proved require come_from_sorted_form(node_count, edges, root, sorted, layout.seats)
+  claim result.node_count == node_count, result.root == root, result.edges == edges
+  claim never panics
+  claim terminates
+
   Layout { seats, primary } = take layout
-  proof listing.renumbered_seats_are_sound(edges, sorted, root, sorted_seats, seats)
-  proof listing.renumbered_tree_is_primary(edges, sorted, root, sorted_primary, primary)
 
   // This is proved to pass. It still runs, for the sake of builds that skip the proofs.
   if seats.size != node_count or not is_sound(edges, root, seats) {
@@ -151,35 +162,11 @@ pub fn Trees.new(node_count: Int, edges: [Edge], root: Int) -> Trees fails Probl
     hop_lists,
     node_impacts: by_node,
     seats: proof_only(seats),
-    sorted: proof_only(sorted),
+    sorted,
   }
 }
 
-data Layout { seats: List<Seat?>, primary: Tree }
-
-// Makes every choice that shapes the trees. Routers agree because they all pass it the sorted form.
-fn lay_out(node_count: Size, edges: [Edge], root: Size) -> Layout {
-  proved require root < node_count <= max_count, edges.size <= max_count
-  proved require every edge in edges { edge.is_within(node_count) }
-  claim result.seats.size == result.primary.next.size == node_count
-  claim is_sound(edges, root, result.seats)
-  claim is_primary(result.primary, edges, root)
-  claim never panics
-  claim terminates
-
-  links = links_of(node_count, edges)
-  shortest = shortest_tree(links, edges, root)
-  var seating = seat_nodes(edges, shortest, root)
-  take_shortcuts(links, edges, proof_only(root), edit seating.seats, seating.by_rank)
-  Layout { seats: take seating.seats, primary: primary_tree(links, edges, shortest, root) }
-}
-
-fn Trees.tree(self, color: Color) -> read Tree {
-  match color {
-    :red => @red
-    :blue => @blue
-  }
-}
+fn Trees.tree(self, color: Color) -> read Tree { @routes().tree(color) }
 
 fn Trees.routes(self) -> Routes {
   Routes { edges: @edges, root: @root, primary: @primary, red: @red, blue: @blue }
@@ -358,22 +345,4 @@ pub fn Trees.impact(self, failure: Failure) -> Impact {
 
 spec fn Trees.plan(self) -> Plan {
   Plan { edges: @edges, root: @root, seats: @seats, red: @red, blue: @blue }
-}
-
-// Whether these are the seats that the list's sorted form gets, under the caller's edge numbers.
-spec fn come_from_sorted_form(
-  node_count: Size,
-  edges: [Edge],
-  root: Size,
-  sorted: SortedForm,
-  seats: [Seat?],
-) -> Bool {
-  opaque
-
-  is_sorted_form(sorted, edges)
-    and root < node_count <= max_count
-    and edges.size <= max_count
-    and (every edge in sorted.edges { edge.is_within(node_count) })
-    and lay_out(node_count, sorted.edges, root) returns _
-    and are_renumbered(lay_out(node_count, sorted.edges, root).seats, seats, sorted.numbers)
 }
