@@ -250,7 +250,7 @@ fn main() {
 ```
 
 ## How it works
-The edges are first put in sorted form (listing.stet). The network is then built up from ears, which are paths whose two ends touch the part that's already built (ears.stet). Each ear's nodes go into one order, between its ends. Red hops go down that order and blue hops go up. Ears are cut from the tree of shortest paths, cheapest first, and each node then takes its cheapest hop in each direction. That keeps most detours short, but there's no bound, and one can be many times as long as the best way around the failure.
+The edges are first put in sorted form (sorting.stet). The network is then built up from ears, which are paths whose two ends touch the part that's already built (ears.stet). Each ear's nodes go into one order, between its ends. Red hops go down that order and blue hops go up. Ears are cut from the tree of shortest paths, cheapest first, and each node then takes its cheapest hop in each direction. That keeps most detours short, but there's no bound, and one can be many times as long as the best way around the failure.
 
 Primary hops come from a breadth-first search over the hops that are on cheapest paths (primary.stet). Each edge is in at most one node's list of them, and one sort puts all the lists in order (sharing.stet). An impact adds up the parts of that tree that hang from the blocked hops (impacts.stet).
 

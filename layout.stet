@@ -2,7 +2,7 @@
 // primary hop. Routers agree because they all make these choices on the sorted form.
 import ./ears { seat_nodes }
 import ./links { links_of }
-import ./listing { SortedForm, are_renumbered, is_sorted_form, renumber }
+import ./sorting { SortedForm, are_renumbered, is_sorted_form, renumber }
 import ./network { Edge, max_count }
 import ./primary { is_primary, primary_tree }
 import ./seats { Seat }
@@ -31,8 +31,8 @@ pub fn Layout.new(
   spec before = layout
   renumber(edit layout.seats, sorted.numbers)
   layout.primary.renumber(sorted.numbers)
-  proof listing.renumbered_seats_are_sound(edges, sorted, root, before.seats, layout.seats)
-  proof listing.renumbered_tree_is_primary(edges, sorted, root, before.primary, layout.primary)
+  proof sorting.renumbered_seats_are_sound(edges, sorted, root, before.seats, layout.seats)
+  proof sorting.renumbered_tree_is_primary(edges, sorted, root, before.primary, layout.primary)
   layout
 }
 

@@ -8,7 +8,7 @@ internal const max_cost = 0xffff_ffff
 
 pub type Color = red | blue
 
-// Joins nodes a and b, in both directions. An edge's number is its index in the list of edges.
+// Joins nodes a and b, in both directions. An edge's number is its index in the caller's edges.
 pub data Edge { a: Int, b: Int, cost: u32 = 1 }
 
 // One step of a path: cross this edge, and arrive at this node.
@@ -102,7 +102,7 @@ pub spec fn until_blocked(hops: [Hop], failure: Failure) -> [Hop] {
 
 pub spec fn last_node(from: Size, hops: [Hop]) -> Size { hops.last()?.node else from }
 
-// Whether the lists have the same edges at the same costs, in any order and with either end first.
+// Whether these are the same edges at the same costs, in any order and with either end first.
 pub spec fn have_same_edges(one: [Edge], other: [Edge]) -> Bool {
   is_permutation(one.map(edge => ends_and_cost(edge)), other.map(edge => ends_and_cost(edge)))
 }

@@ -7,7 +7,7 @@
 //     trees = Trees.new(3, [Edge { a: 0, b: 1 }, Edge { a: 1, b: 2 }, Edge { a: 2, b: 0 }], root: 0)
 //     hop = trees.next_hop(1, :red)
 //
-// Nodes are numbered from 0, and an edge's number is its index in the list of edges.
+// Nodes are numbered from 0, and an edge's number is its index in the caller's edges.
 
 pub module
 
@@ -21,7 +21,7 @@ import ./impacts {
   are_node_impacts, edge_impact, extra_cost_below, is_lost, is_saved, is_tally, node_impacts,
 }
 import ./layout { Layout, come_from_sorted_form, lay_out }
-import ./listing { SortedForm, are_renumbered, is_relisting, is_sorted_form, sorted_form }
+import ./sorting { SortedForm, are_renumbered, has_each_edge_once, is_sorted_form, sorted_form }
 import ./network {
   cost_of, crosses, ends_and_cost, have_same_edges, is_blocked, is_loop_free, last_node, leads,
   max_count, runs_into, until_blocked, visits,
@@ -29,7 +29,7 @@ import ./network {
 import ./primary { is_primary, no_way_wins_a_tie, wins_tie }
 import ./repairs { Routes }
 import ./seats { Seat }
-import ./sharing { HopLists, belongs, goes_before, is_list_of }
+import ./sharing { HopLists, belongs, goes_before, is_hop_list_of }
 import ./shortest { is_attached, no_way_is_cheaper, route_reaches_root }
 import ./soundness { Plan, color_tree, is_sound }
 import ./tree { Tree, adds_costs }
@@ -89,7 +89,7 @@ pub type Trees {
   claim @node_impacts.size == @node_count and are_node_impacts(@routes(), @node_impacts)
 
 // Edges may be parallel or join a node to itself, and nodes may be cut off from the root. The order
-// of the list doesn't change the trees, apart from that of edges that are alike in ends and cost,
+// of the edges doesn't change the trees, apart from that of those that are alike in ends and cost,
 // and nor does which end is written first.
 pub fn Trees.new(node_count: Int, edges: [Edge], root: Int) -> Trees fails Problem {
   claim succeeds

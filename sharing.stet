@@ -110,7 +110,7 @@ pub spec fn HopLists.are_for(self, primary: Tree, edges: [Edge]) -> Bool {
 }
 
 // Whether these are all the hops that the node should list, each once, in the order of a tie.
-pub spec fn is_list_of(primary: Tree, edges: [Edge], node: Int, hops: [Hop]) -> Bool {
+pub spec fn is_hop_list_of(primary: Tree, edges: [Edge], node: Int, hops: [Hop]) -> Bool {
   (every hop in hops { belongs(primary, edges, node, hop) })
     and (every hop: Hop {
       if belongs(primary, edges, node, hop) { hops.has(hop) }

@@ -314,7 +314,7 @@ pub spec fn Tree.follows(self, edges: [Edge]) -> Bool {
   }
 }
 
-// Whether it's the same tree as before, for a list in which edge e has the number `numbers[e]`.
+// Whether it's the same tree as before, now that edge e has the number `numbers[e]`.
 pub spec fn Tree.is_renumbered(self, before: Tree, numbers: [Size]) -> Bool {
   @lengths == before.lengths and @next.size == before.next.size and every node in 0..@next.size {
     if before.next[node] is some(was) {

@@ -24,7 +24,7 @@ spec fn is_start_of(entries: [Entry], node: Int, start: Int) -> Bool {
 
 pub proof fn lists_are_right(lists: HopLists, primary: Tree, edges: [Edge], node: Size) {
   require lists.are_for(primary, edges), node < primary.next.size
-  claim node < lists.node_count() and is_list_of(primary, edges, node, lists.list(node))
+  claim node < lists.node_count() and is_hop_list_of(primary, edges, node, lists.list(node))
 
   hops = lists.list(node)
   prove every at in 0..hops.size { belongs(primary, edges, node, hops[at]) } by {

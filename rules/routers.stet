@@ -27,7 +27,7 @@ pub proof fn routers_agree(one: Trees, other: Trees, node: Size, color: Color) {
     other.next_hop(node, color) is none
   }
 
-  listing.sorted_forms_agree(one.edges, one.sorted, other.edges, other.sorted)
+  sorting.sorted_forms_agree(one.edges, one.sorted, other.edges, other.sorted)
   seats = lay_out(one.node_count, one.sorted.edges, one.root).seats
   prove are_renumbered(seats, one.seats, one.sorted.numbers)
   prove are_renumbered(seats, other.seats, other.sorted.numbers)
@@ -201,7 +201,7 @@ pub spec fn have_same_failure(
   }
 }
 
-// Of edges that are alike in ends and cost, the one that failed may be any in a router's list.
+// Of edges that are alike in ends and cost, the one that failed may be any of a router's.
 pub spec fn are_same_failure(
   one: Trees,
   failure: Failure,

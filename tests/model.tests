@@ -5,7 +5,7 @@ import redblue {
 }
 import ./networks { Network }
 
-// The edges' numbers, by lower node, then higher node, then cost, and then their order in the list.
+// The edges' numbers, by lower node, then higher node, then cost, and then the caller's order.
 pub fn numbers_in_sorted_order(network: Network) -> List<Size> {
   List<Size>.filled_by(network.edges.size, number => number).sorted_by(number => {
     edge = network.edges[number]
@@ -13,7 +13,7 @@ pub fn numbers_in_sorted_order(network: Network) -> List<Size> {
   })
 }
 
-// The same network, with its list in sorted form.
+// The same network, with its edges in sorted form.
 pub fn in_sorted_form(network: Network) -> Network {
   edges = numbers_in_sorted_order(network).map(number => {
     edge = network.edges[number]

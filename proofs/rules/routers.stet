@@ -18,15 +18,15 @@ proof fn edge_has_a_twin(one: Trees, other: Trees, edge: Int) {
     second == edge or twin(one, other, second) != twin(one, other, edge)
   }
 
-  listing.sorted_forms_agree(one.edges, one.sorted, other.edges, other.sorted)
-  prove is_relisting(one.sorted, one.edges) and is_relisting(other.sorted, other.edges)
+  sorting.sorted_forms_agree(one.edges, one.sorted, other.edges, other.sorted)
+  prove has_each_edge_once(one.sorted, one.edges) and has_each_edge_once(other.sorted, other.edges)
 }
 
 proof fn twins_are_mutual(one: Trees, other: Trees, edge: Size) {
   require are_of_same_network(one, other), edge < one.edges.size
   claim twin(other, one, twin(one, other, edge)) == edge
 
-  prove is_relisting(one.sorted, one.edges) and is_relisting(other.sorted, other.edges)
+  prove has_each_edge_once(one.sorted, one.edges) and has_each_edge_once(other.sorted, other.edges)
 }
 
 // Both sorted forms keep alike edges in their caller's order.
@@ -35,7 +35,7 @@ proof fn alike_twins_keep_their_order(one: Trees, other: Trees, edge: Size, late
   require ends_and_cost(one.edges[edge]) == ends_and_cost(one.edges[later])
   claim twin(one, other, edge) < twin(one, other, later)
 
-  listing.sorted_forms_agree(one.edges, one.sorted, other.edges, other.sorted)
+  sorting.sorted_forms_agree(one.edges, one.sorted, other.edges, other.sorted)
   prove one.sorted.numbers.has(edge) and one.sorted.numbers.has(later)
   if one.sorted.numbers.find_where(number => number == edge) is some(place)
       and one.sorted.numbers.find_where(number => number == later) is some(later_place) {
@@ -107,8 +107,8 @@ proof fn twin_hops_keep_their_order(one: Trees, other: Trees, node: Size, hop: H
 }
 
 proof fn lists_are_twins(one: Trees, other: Trees, node: Size, hops: [Hop], other_hops: [Hop]) {
-  require are_of_same_network(one, other), is_list_of(one.primary, one.edges, node, hops)
-  require is_list_of(other.primary, other.edges, node, other_hops)
+  require are_of_same_network(one, other), is_hop_list_of(one.primary, one.edges, node, hops)
+  require is_hop_list_of(other.primary, other.edges, node, other_hops)
   claim other_hops == hops.map(hop => twin_hop(one, other, hop))
 
   twins = hops.map(hop => twin_hop(one, other, hop))
@@ -147,7 +147,7 @@ proof fn routers_follow_the_route(trees: Trees, routers: [Trees], node: Size, co
 
 // The same way, under the other router's numbers. If an edge's twin has failed, it takes the twin
 // of the edge that failed for this router, which is alike.
-spec fn relisted(
+spec fn twin_way(
   one: Trees,
   failure: Failure,
   other: Trees,
@@ -161,10 +161,10 @@ spec fn relisted(
     twin(one, other, hop.edge)
   }
 
-  [Hop { node: hop.node, edge }] + relisted(one, failure, other, other_failure, way[1..])
+  [Hop { node: hop.node, edge }] + twin_way(one, failure, other, other_failure, way[1..])
 }
 
-proof fn relisted_way_avoids_failure(
+proof fn twin_way_avoids_failure(
   one: Trees,
   failure: Failure,
   other: Trees,
@@ -175,13 +175,13 @@ proof fn relisted_way_avoids_failure(
   require are_of_same_network(one, other), are_same_failure(one, failure, other, other_failure)
   require leads(one.edges, from, way, one.root), not runs_into(from, way, failure)
 
-  spec other_way = relisted(one, failure, other, other_failure, way)
+  spec other_way = twin_way(one, failure, other, other_failure, way)
   claim leads(other.edges, from, other_way, one.root), not runs_into(from, other_way, other_failure)
 
   decreases way.size
 
   if way.first() is some(hop) {
-    relisted_way_avoids_failure(one, failure, other, other_failure, hop.node, way[1..])
+    twin_way_avoids_failure(one, failure, other, other_failure, hop.node, way[1..])
     edge_has_a_twin(one, other, hop.edge)
     if failure is :edge(failed) { edge_has_a_twin(one, other, failed) }
   }
@@ -200,12 +200,12 @@ proof fn routers_agree_on_who_is_spared(
 
   way = way_of(one, node, failure)
   way_avoids_failure(one, node, failure)
-  relisted_way_avoids_failure(one, failure, other, other_failure, node, way)
+  twin_way_avoids_failure(one, failure, other, other_failure, node, way)
   a_connected_node_has_a_working_color(
     other,
     node,
     other_failure,
-    relisted(one, failure, other, other_failure, way),
+    twin_way(one, failure, other, other_failure, way),
   )
 }
 

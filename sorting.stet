@@ -1,8 +1,9 @@
-// The sorted form of a list of edges, which is the same however a router lists the network.
+// The sorted form of the caller's edges, which is the same however a router orders them.
 //
-// The search for the trees breaks ties by an edge's place in its list, and by which end is first.
-// So it only ever sees the sorted form, and its hops get the caller's edge numbers afterward.
-part proofs/listing
+// The search for the trees breaks ties by an edge's place among the others, and by which end is
+// first. So it only ever sees the sorted form, and its hops get the caller's edge numbers
+// afterward.
+part proofs/sorting
 
 import ./network { Edge, ends_and_cost, have_same_edges, max_count }
 import ./primary { is_primary, wins_tie }
@@ -10,10 +11,10 @@ import ./seats { Seat }
 import ./soundness { is_sound, is_well_seated }
 import ./tree { Tree }
 
-// `numbers` says where each of these edges is in the caller's list.
+// `numbers` says where each of these edges is among the caller's.
 pub data SortedForm { edges: List<Edge>, numbers: List<Size> }
 
-// Sorting these is much faster than sorting numbers that point into a long list.
+// Sorting these is much faster than sorting numbers that each have to look up their edge.
 data Entry { low: u32, high: u32, cost: u32, number: u32 }
 
 pub fn sorted_form(edges: [Edge]) -> SortedForm {
@@ -70,7 +71,7 @@ pub fn renumber(edit seats: [Seat?], numbers: [Size]) {
 // Each edge has its lower node first. They're ordered by lower node, then higher node, then cost,
 // and those that are alike in all three keep the caller's order.
 pub spec fn is_sorted_form(sorted: SortedForm, edges: [Edge]) -> Bool {
-  is_relisting(sorted, edges)
+  has_each_edge_once(sorted, edges)
     and have_same_edges(sorted.edges, edges)
     and (every edge in sorted.edges { edge.a <= edge.b })
     and every later in 0..edges.size {
@@ -87,7 +88,7 @@ pub spec fn is_sorted_form(sorted: SortedForm, edges: [Edge]) -> Bool {
 }
 
 // Whether each of the caller's edges is there just once, with its number.
-pub spec fn is_relisting(sorted: SortedForm, edges: [Edge]) -> Bool {
+pub spec fn has_each_edge_once(sorted: SortedForm, edges: [Edge]) -> Bool {
   sorted.edges.size == sorted.numbers.size == edges.size
     and (every at, number in sorted.numbers {
       number < edges.size and ends_and_cost(edges[number]) == ends_and_cost(sorted.edges[at])

@@ -1,5 +1,6 @@
-// Why a network has just one sorted form, and why what's found for that holds of the caller's list.
-part of listing
+// Why a network has just one sorted form, and why what's found for that holds of the caller's
+// edges.
+part of sorting
 
 proof fn sorted_entries_give_sorted_form(
   edges: [Edge],
@@ -54,7 +55,7 @@ pub proof fn renumbered_seats_are_sound(
   before: [Seat?],
   after: [Seat?],
 ) {
-  require is_relisting(sorted, edges), are_renumbered(before, after, sorted.numbers)
+  require has_each_edge_once(sorted, edges), are_renumbered(before, after, sorted.numbers)
   require is_sound(sorted.edges, root, before)
   claim is_sound(edges, root, after)
 
