@@ -12,7 +12,7 @@ import ./cycles {
 }
 import ./network { Color, Edge, Hop, crosses, max_cost, max_count }
 import ./ring { Lineup, Ring }
-import ./seats { Seat, Seating, Way, are_ranked, cost_to_gate }
+import ./seats { NextHop, Seat, Seating, are_ranked, cost_to_gate }
 import ./shortest { is_attached, route_reaches_root, spans_network }
 import ./soundness { is_sound, is_well_seated, respects_gates }
 import ./tree { Tree, depth_falls_along_paths, reach_is_transitive, reached_nodes_are_in_line }
@@ -94,8 +94,8 @@ fn Builder.add_block(edit self, first: Size, to_gate: Hop) {
     proof first_node_is_built(self, cheapest, first)
   } else {
     // The edge is on no cycle, so it's a bridge, and both colors have to cross it.
-    way = Way { hop: to_gate, cost: @edges[to_gate.edge].cost }
-    @seats[first] = Seat { gate, rank: 0, red: way, blue: way }
+    bridge = NextHop { hop: to_gate, cost: @edges[to_gate.edge].cost }
+    @seats[first] = Seat { gate, rank: 0, red: bridge, blue: bridge }
     @ring.insert_after(gate, first)
     prove @is_growing() and @is_bridge(first)
   }
@@ -121,8 +121,11 @@ fn Builder.rank_block(edit self) {
 
 // Only the first ear may have the gate at both ends.
 fn Builder.add_ears(edit self, first: Cycle) {
-  proved require @is_growing(), @has_two_ways(), @ring.lineup.size() == 1, @is_ready(first)
-  claim @is_growing(), @has_two_ways(), @is_complete(), @has_built_ends(first)
+  proved require @is_growing(),
+    @colors_take_different_edges(),
+    @ring.lineup.size() == 1,
+    @is_ready(first)
+  claim @is_growing(), @colors_take_different_edges(), @is_complete(), @has_built_ends(first)
   claim @ring.start == old @ring.start
   claim never panics
   claim terminates
@@ -131,7 +134,7 @@ fn Builder.add_ears(edit self, first: Cycle) {
   release([first], edit ready)
   while not ready.is_empty() {
     // After each ear, the block's seats are in order, and no node's colors share an edge.
-    invariant @is_growing() and @has_two_ways() and @ring.start == old @ring.start
+    invariant @is_growing() and @colors_take_different_edges() and @ring.start == old @ring.start
     invariant @are_ready(ready.items())
     invariant @has_built_ends(first) or ready.items().has(first)
     invariant @is_complete_apart_from(ready.items())
@@ -265,8 +268,8 @@ fn Builder.cost_to_gate(self, from: Size, color: Color) -> Int {
 }
 
 fn Builder.add_ear(edit self, ear: Ear) {
-  proved require @is_growing(), @has_two_ways(), @is_ear(ear)
-  claim @is_growing(), @has_two_ways(), @ring.start == old @ring.start
+  proved require @is_growing(), @colors_take_different_edges(), @is_ear(ear)
+  claim @is_growing(), @colors_take_different_edges(), @ring.start == old @ring.start
   claim @ring.lineup.size() > (old @ring.lineup).size()
   claim every node in 0..@seats.size {
     @ring.lineup.has(node) == ((old @ring.lineup).has(node) or ear.is_inner(node))
@@ -342,8 +345,8 @@ fn seat_ear(
     seats[nodes[at]] = Seat {
       gate,
       rank: 0,  // This isn't known until the block is complete.
-      red: Way { hop: Hop { node: nodes[at - 1], edge: ear.edges[at - 1] }, cost: red_cost },
-      blue: Way { hop: Hop { node: nodes[at + 1], edge: ear.edges[at] }, cost: blue_cost },
+      red: NextHop { hop: Hop { node: nodes[at - 1], edge: ear.edges[at - 1] }, cost: red_cost },
+      blue: NextHop { hop: Hop { node: nodes[at + 1], edge: ear.edges[at] }, cost: blue_cost },
     }
   }
 }

@@ -6,12 +6,12 @@ fn seats_toward_zero(node_count: Size, pairs: [(Int, Int)]) -> List<Seat?> {
   seat_nodes(edges, shortest_to_zero(node_count, edges), 0).seats
 }
 
-test "a ring is one ear, and its colors run opposite ways" {
+test "a ring is one ear, and its colors run opposite ranked" {
   seats = seats_toward_zero(4, [(0, 1), (1, 2), (2, 3), (3, 0)])
   expect seats[0] is none
-  ways = seats.filter_map(seat => seat).sorted_by(seat => seat.rank)
-  expect ways.map(seat => (seat.red.cost, seat.blue.cost)) == [(1, 3), (2, 2), (3, 1)]
-  expect ways[0].red.hop.node == 0 and ways[2].blue.hop.node == 0
+  ranked = seats.filter_map(seat => seat).sorted_by(seat => seat.rank)
+  expect ranked.map(seat => (seat.red.cost, seat.blue.cost)) == [(1, 3), (2, 2), (3, 1)]
+  expect ranked[0].red.hop.node == 0 and ranked[2].blue.hop.node == 0
 }
 
 test "each block has its own gate" {

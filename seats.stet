@@ -7,16 +7,16 @@
 import ./network { Color, Hop }
 
 // A next hop, and the cost of following its color as far as the gate.
-pub data Way { hop: Hop, cost: Int }
+pub data NextHop { hop: Hop, cost: Int }
 
 // The root has no seat, and nor does a node that's cut off from it. A gate's seat is in an earlier
 // block, and has a lower rank than the nodes behind it.
-pub data Seat { gate: Size, rank: Size, red: Way, blue: Way }
+pub data Seat { gate: Size, rank: Size, red: NextHop, blue: NextHop }
 
 // Each node's seat, and the nodes that have one, in order of rank.
 pub data Seating { seats: List<Seat?>, by_rank: List<Size> }
 
-pub fn Seat.way(self, color: Color) -> edit Way {
+pub fn Seat.next(self, color: Color) -> edit NextHop {
   match color {
     :red => @red
     :blue => @blue
@@ -27,7 +27,7 @@ pub fn Seat.way(self, color: Color) -> edit Way {
 pub fn cost_to_gate(seats: [Seat?], gate: Size, from: Size, color: Color) -> Int {
   if from == gate { return 0 }
   seat = seats[from] else panic("a node behind a gate has a seat")
-  seat.way(color).cost
+  seat.next(color).cost
 }
 
 // Whether a hop of this color, from a node with this seat, keeps to the order.

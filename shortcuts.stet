@@ -1,11 +1,11 @@
-// Shortens the paths once the order is known. A node's ear gave it one way down the order and one
-// way up, but any edge in the right direction is just as safe.
+// Shortens the paths once the order is known. A node's ear gave it one hop down the order and one
+// hop up, but any edge in the right direction is just as safe.
 part proofs/shortcuts
 
 import graph
 import ./links { are_links_of }
 import ./network { Color, Edge, Hop, max_cost }
-import ./seats { Seat, Way, are_ranked, cost_to_gate, may_hop }
+import ./seats { NextHop, Seat, are_ranked, cost_to_gate, may_hop }
 import ./soundness { is_sound, is_well_seated, respects_gates }
 
 pub fn take_shortcuts(
@@ -28,18 +28,18 @@ pub fn take_shortcuts(
     // The costs so far are small enough that one more hop can't overflow.
     invariant have_chosen(seats, :red, rank)
 
-    choose_way(links, edges, root, edit seats, node, :red)
+    choose_next_hop(links, edges, root, edit seats, node, :red)
   }
 
   for rank, node in reverse by_rank {
     invariant is_sound(edges, root, seats) and are_ranked(seats, by_rank)
     invariant have_chosen(seats, :blue, seats.size - rank)  // The same goes for blue.
 
-    choose_way(links, edges, root, edit seats, node, :blue)
+    choose_next_hop(links, edges, root, edit seats, node, :blue)
   }
 }
 
-fn choose_way(
+fn choose_next_hop(
   links: graph.Network,
   edges: [Edge],
   root: ProofOnly<Size>,
@@ -56,7 +56,7 @@ fn choose_way(
   claim never panics
 
   var seat = seats[node] else panic("a node with a rank has a seat")
-  var best = way_through(edges, seats, seat.gate, seat.way(color).hop, color)
+  var best = next_hop_by(edges, seats, seat.gate, seat.next(color).hop, color)
   for at, neighbor in links.successors(node) {
     invariant is_choice(edges, seats, node, seat, best.hop, color)
     invariant 0 <= best.cost <= (turn(seats, seat, color) + 1) * max_cost
@@ -64,17 +64,17 @@ fn choose_way(
     hop = Hop { node: neighbor, edge: links.out_edges(node)[at] }
 
     // Either color may hop to the gate, but not both by the same edge.
-    if hop.edge == seat.way(color.other()).hop.edge { continue }
+    if hop.edge == seat.next(color.other()).hop.edge { continue }
     if not may_hop(seats, seat, neighbor, color) { continue }
-    way = way_through(edges, seats, seat.gate, hop, color)
-    if way.cost < best.cost { best = way }
+    choice = next_hop_by(edges, seats, seat.gate, hop, color)
+    if choice.cost < best.cost { best = choice }
   }
 
-  seat.way(color) = best
+  seat.next(color) = best
   seats[node] = seat
   proof choice_is_sound(edges, root, old seats, seats, node, color)
 }
 
-fn way_through(edges: [Edge], seats: [Seat?], gate: Size, hop: Hop, color: Color) -> Way {
-  Way { hop, cost: edges[hop.edge].cost + cost_to_gate(seats, gate, hop.node, color) }
+fn next_hop_by(edges: [Edge], seats: [Seat?], gate: Size, hop: Hop, color: Color) -> NextHop {
+  NextHop { hop, cost: edges[hop.edge].cost + cost_to_gate(seats, gate, hop.node, color) }
 }

@@ -15,7 +15,7 @@ import ./tree { Tree }
 pub data SortedForm { edges: List<Edge>, numbers: List<Size> }
 
 // Sorting these is much faster than sorting numbers that each have to look up their edge.
-data Entry { low: u32, high: u32, cost: u32, number: u32 }
+data PackedEdge { low: u32, high: u32, cost: u32, number: u32 }
 
 pub fn sorted_form(edges: [Edge]) -> SortedForm {
   proved require edges.size <= max_count, every edge in edges { edge.is_within(max_count) }
@@ -23,20 +23,20 @@ pub fn sorted_form(edges: [Edge]) -> SortedForm {
   claim never panics
   claim terminates
 
-  var entries = List.filled_by(edges.size, number => entry_of(edges[number], number))
-  spec unsorted = entries
-  entries.sort_with(comes_before)
+  var packed = List.filled_by(edges.size, number => pack(edges[number], number))
+  spec unsorted = packed
+  packed.sort_with(sorts_before)
   sorted = SortedForm {
-    edges: entries.map(entry => Edge { a: entry.low, b: entry.high, cost: entry.cost }),
-    numbers: entries.map(entry => Size(entry.number)),
+    edges: packed.map(item => Edge { a: item.low, b: item.high, cost: item.cost }),
+    numbers: packed.map(item => Size(item.number)),
   }
 
-  proof sorted_entries_give_sorted_form(edges, unsorted, entries, sorted)
+  proof sorting_gives_sorted_form(edges, unsorted, packed, sorted)
   sorted
 }
 
-fn entry_of(edge: Edge, number: Size) -> Entry {
-  Entry {
+fn pack(edge: Edge, number: Size) -> PackedEdge {
+  PackedEdge {
     low: u32(min(edge.a, edge.b)),
     high: u32(max(edge.a, edge.b)),
     cost: edge.cost,
@@ -44,7 +44,7 @@ fn entry_of(edge: Edge, number: Size) -> Entry {
   }
 }
 
-fn comes_before(one: Entry, other: Entry) -> Bool {
+fn sorts_before(one: PackedEdge, other: PackedEdge) -> Bool {
   (one.low, one.high, one.cost, one.number) < (other.low, other.high, other.cost, other.number)
 }
 

@@ -28,7 +28,7 @@ pub fn is_well_seated(edges: [Edge], root: Size, seats: [Seat?], node: Size) -> 
 }
 
 fn is_safe_hop(edges: [Edge], seats: [Seat?], node: Size, seat: Seat, color: Color) -> Bool {
-  hop = seat.way(color).hop
+  hop = seat.next(color).hop
   hop.edge < edges.size
     and edges[hop.edge].joins(node, hop.node)
     and hop.node < seats.size
@@ -50,12 +50,12 @@ pub fn respects_gates(root: Size, seats: [Seat?], edge: Size, from: Size, to: Si
 pub fn color_tree(edges: [Edge], root: ProofOnly<Size>, seats: [Seat?], color: Color) -> Tree {
   proved require seats.size <= max_count, is_sound(edges, root, seats)
   claim result.next.size == seats.size
-  claim every node, seat in seats { result.next[node] == seat?.way(color).hop }
+  claim every node, seat in seats { result.next[node] == seat?.next(color).hop }
   claim adds_costs(edges, result.next, result.lengths)
   claim never panics
   claim terminates
 
-  next = seats.map(seat => seat?.way(color).hop)
+  next = seats.map(seat => seat?.next(color).hop)
   spec heights = seats.map(seat => height(seats, seat, color))
   Tree.new(edges, next, proof_only(heights))
 }
@@ -73,5 +73,5 @@ pub spec fn Plan.tree(self, color: Color) -> Tree {
 
 spec fn Plan.has_seated_hops(self, color: Color) -> Bool {
   @tree(color).next.size == @seats.size
-    and every node, seat in @seats { @tree(color).next[node] == seat?.way(color).hop }
+    and every node, seat in @seats { @tree(color).next[node] == seat?.next(color).hop }
 }

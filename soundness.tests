@@ -1,5 +1,5 @@
 import ./network { Hop }
-import ./seats { Way }
+import ./seats { NextHop }
 import ./tests/cases { kite }
 
 // Each hop is a node and an edge.
@@ -7,8 +7,8 @@ fn seat(gate: Size, rank: Size, red: (Size, Size), blue: (Size, Size)) -> Seat? 
   Seat {
     gate,
     rank,
-    red: Way { hop: Hop { node: red.0, edge: red.1 }, cost: 0 },
-    blue: Way { hop: Hop { node: blue.0, edge: blue.1 }, cost: 0 },
+    red: NextHop { hop: Hop { node: red.0, edge: red.1 }, cost: 0 },
+    blue: NextHop { hop: Hop { node: blue.0, edge: blue.1 }, cost: 0 },
   }
 }
 

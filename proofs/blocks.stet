@@ -188,7 +188,8 @@ proof fn block_respects_gates(
   from: Size,
   to: Size,
 ) {
-  require is_finished(block, seats, by_rank), block.has_two_ways() or block.is_bridge(first)
+  require is_finished(block, seats, by_rank),
+    block.colors_take_different_edges() or block.is_bridge(first)
   require index < block.edges.size, connects(block.edges[index], from, to)
   require is_built(block.root, seats, from), is_built(block.root, seats, to)
   claim respects_gates(block.root, seats, index, from, to)
@@ -202,7 +203,7 @@ proof fn block_respects_gates(
 
 proof fn block_is_whole(block: Builder, first: Int, seats: [Seat?], by_rank: [Size]) {
   require is_finished(block, seats, by_rank), block.is_complete()
-  require block.has_two_ways() or block.is_bridge(first)
+  require block.colors_take_different_edges() or block.is_bridge(first)
   claim are_whole_blocks(block.shortest, block.edges, block.root, seats, by_rank)
   claim every node in 0..seats.size {
     if block.is_in_block(node) {

@@ -137,7 +137,7 @@ spec fn Builder.is_new_member(self, node: Int) -> Bool {
     and 0 <= seat.blue.cost <= (@ring.lineup.size() - 1) * max_cost
 }
 
-spec fn Builder.has_two_ways(self) -> Bool {
+spec fn Builder.colors_take_different_edges(self) -> Bool {
   every node, place in @seats {
     if @is_in_block(node) and place is some(seat) { seat.red.hop.edge != seat.blue.hop.edge }
   }
@@ -441,7 +441,7 @@ spec fn Builder.has_same_block(self, before: Builder) -> Bool {
 
 proof fn ear_keeps_growing(before: Builder, builder: Builder, ear: Ear) {
   require before.is_growing(),
-    before.has_two_ways(),
+    before.colors_take_different_edges(),
     before.is_ear(ear),
     builder.has_same_block(before)
   require ear.is_placed(before.ring.lineup, builder.ring.lineup, ear.middle, ear.middle + 1)
@@ -458,7 +458,7 @@ proof fn ear_keeps_growing(before: Builder, builder: Builder, ear: Ear) {
     )
   }
 
-  claim builder.is_growing(), builder.has_two_ways()
+  claim builder.is_growing(), builder.colors_take_different_edges()
 
   prove every at in 1..ear.nodes.size - 1 { builder.is_new_member(ear.nodes[at]) }
   prove every node in 0..builder.seats.size {

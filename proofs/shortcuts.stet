@@ -7,7 +7,7 @@ spec fn turn(seats: [Seat?], seat: Seat, color: Color) -> Int {
 }
 
 spec fn has_small_cost(seats: [Seat?], seat: Seat, color: Color) -> Bool {
-  0 <= seat.way(color).cost <= (turn(seats, seat, color) + 1) * max_cost
+  0 <= seat.next(color).cost <= (turn(seats, seat, color) + 1) * max_cost
 }
 
 spec fn have_chosen(seats: [Seat?], color: Color, turns: Int) -> Bool {
@@ -33,12 +33,12 @@ spec fn is_choice(
   hop: Hop,
   color: Color,
 ) -> Bool {
-  hop == seat.way(color).hop
+  hop == seat.next(color).hop
     or (hop.edge < edges.size
       and edges[hop.edge].joins(node, hop.node)
       and hop.node < seats.size
       and may_hop(seats, seat, hop.node, color)
-      and hop.edge != seat.way(color.other()).hop.edge)
+      and hop.edge != seat.next(color.other()).hop.edge)
 }
 
 proof fn choice_is_sound(
@@ -53,8 +53,8 @@ proof fn choice_is_sound(
   require every other in 0..seats.size { other == node or seats[other] == before[other] }
   require before[node] is some(earlier)
     and seats[node] is some(seat)
-    and seat.way(color.other()) == earlier.way(color.other())
-    and is_choice(edges, before, node, earlier, seat.way(color).hop, color)
+    and seat.next(color.other()) == earlier.next(color.other())
+    and is_choice(edges, before, node, earlier, seat.next(color).hop, color)
   claim is_sound(edges, root, seats)
 
   prove every other in 0..seats.size { is_well_seated(edges, root, seats, other) } by {

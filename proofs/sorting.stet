@@ -2,36 +2,34 @@
 // edges.
 part of sorting
 
-proof fn sorted_entries_give_sorted_form(
+proof fn sorting_gives_sorted_form(
   edges: [Edge],
-  unsorted: [Entry],
-  entries: [Entry],
+  unsorted: [PackedEdge],
+  packed: [PackedEdge],
   sorted: SortedForm,
 ) {
-  require unsorted.size == entries.size == sorted.edges.size == sorted.numbers.size == edges.size
-  require every number, entry in unsorted {
-    entry.number == number and key_of(entry) == ends_and_cost(edges[number])
+  require unsorted.size == packed.size == sorted.edges.size == sorted.numbers.size == edges.size
+  require every number, item in unsorted {
+    item.number == number and key_of(item) == ends_and_cost(edges[number])
   }
 
-  require is_permutation(entries, unsorted), entries.sorted(comes_before)
-  require every at, entry in entries {
-    sorted.numbers[at] == entry.number
-      and (sorted.edges[at].a, sorted.edges[at].b, sorted.edges[at].cost) == key_of(entry)
+  require is_permutation(packed, unsorted), packed.sorted(sorts_before)
+  require every at, item in packed {
+    sorted.numbers[at] == item.number
+      and (sorted.edges[at].a, sorted.edges[at].b, sorted.edges[at].cost) == key_of(item)
   }
 
   claim is_sorted_form(sorted, edges)
 
-  // Sorting only moves the entries, so each still describes the edge that it has the number of.
-  prove every entry in entries {
-    entry.number < edges.size and unsorted[entry.number] == entry
-  }
+  // Sorting only moves the items, so each still describes the edge that it has the number of.
+  prove every item in packed { item.number < edges.size and unsorted[item.number] == item }
 
-  permutation_map(entries, unsorted, entry => key_of(entry))
-  prove entries.map(entry => key_of(entry)) == sorted.edges.map(edge => ends_and_cost(edge))
-  prove unsorted.map(entry => key_of(entry)) == edges.map(edge => ends_and_cost(edge))
+  permutation_map(packed, unsorted, item => key_of(item))
+  prove packed.map(item => key_of(item)) == sorted.edges.map(edge => ends_and_cost(edge))
+  prove unsorted.map(item => key_of(item)) == edges.map(edge => ends_and_cost(edge))
 }
 
-spec fn key_of(entry: Entry) -> (Int, Int, u32) { (entry.low, entry.high, entry.cost) }
+spec fn key_of(item: PackedEdge) -> (Int, Int, u32) { (item.low, item.high, item.cost) }
 
 pub proof fn sorted_forms_agree(
   one: [Edge],

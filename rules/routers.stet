@@ -32,7 +32,7 @@ pub proof fn routers_agree(one: Trees, other: Trees, node: Size, color: Color) {
   prove are_renumbered(seats, one.seats, one.sorted.numbers)
   prove are_renumbered(seats, other.seats, other.sorted.numbers)
   if seats[node] is some(seat) {
-    place = seat.way(color).hop.edge
+    place = seat.next(color).hop.edge
     prove one.next_hop(node, color)?.edge == one.sorted.numbers.get(place)
 
     // The other router's edge has the same place in the sorted form.
