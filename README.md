@@ -26,7 +26,7 @@ fn main() {
 }
 ```
 
-Once a packet takes a color, it has to stay on that color all the way to the root. demo/main.stet is a longer example.
+Once a packet takes a color, it has to stay on that color all the way to the root. examples/backbone.stet is a longer example.
 
 ## In a router
 Only the router next to a failure notices it, and it can't tell whether the edge or the neighbor died. So it fills in its table beforehand, from its own list of the edges:
