@@ -81,7 +81,7 @@ fn Impact.add_blocked(edit self, routes: Routes, node: Size, failure: Failure) {
   claim terminates
 
   packets = routes.primary.traffic(node)
-  if routes.repair(node) is some(repair) and (repair.guards == :node or failure is :edge(_)) {
+  if routes.repair(node) is some(repair) and repair.avoids(failure) {
     @rerouted += packets
     @greatest_extra_cost = max(@greatest_extra_cost, repair.extra_cost)
   } else {

@@ -21,6 +21,10 @@ pub fn links_of(node_count: Size, edges: [Edge]) -> graph.Network {
   links
 }
 
+// A search jumps about among the edges, so it reads their costs from this compact copy, more of
+// which stays in the processor's cache. That saves a few percent of its time at most.
+pub fn edge_costs_of(edges: [Edge]) -> List<u32> { edges.map(edge => edge.cost) }
+
 // Whether each node's links are all the edges that touch it, and no others.
 pub spec fn are_links_of(links: graph.Network, edges: [Edge]) -> Bool {
   links.edge_count == edges.size <= max_count

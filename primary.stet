@@ -7,7 +7,7 @@
 part proofs/primary
 
 import graph
-import ./links { are_links_of }
+import ./links { are_links_of, edge_costs_of }
 import ./network { Edge, Hop, cost_of, crosses, leads, max_count }
 import ./shortest { is_attached, is_shortest, no_way_is_cheaper, spans_network }
 import ./tree { Tree, adds_costs }
@@ -20,7 +20,7 @@ pub fn primary_tree(links: graph.Network, edges: [Edge], shortest: Tree, root: S
   claim never panics
   claim terminates
 
-  edge_costs = edges.map(edge => edge.cost)
+  edge_costs = edge_costs_of(edges)
   var sweep = Sweep.new(shortest, proof_only(edges), root), done: Size = 0
   while done < sweep.found.size {
     invariant if done < sweep.found.size { sweep.is_near(sweep.found[done]) }

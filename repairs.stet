@@ -14,6 +14,13 @@ pub type Guarded = node | edge
 // are those of the whole way to the root, as for a detour.
 pub data Repair { color: Color, guards: Guarded, length: Length, extra_cost: Int }
 
+// Whether the repair gets a packet around this failure, which blocks the node's primary hop and so
+// is of that hop's edge or its next node. Every repair avoids the edge. One that guards the edge
+// alone runs through the next node, or it would have guarded that.
+internal fn Repair.avoids(self, blocking: Failure) -> Bool {
+  @guards == :node or blocking is :edge(_)
+}
+
 // A network's three trees.
 pub data Routes { edges: [Edge], root: Size, primary: read Tree, red: read Tree, blue: read Tree }
 

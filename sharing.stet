@@ -38,8 +38,16 @@ fn entry_of(primary: Tree, edge: Edge, number: Size) -> Entry? {
   proved require edge.is_within(primary.next.size), number < max_count
 
   (from, to) = if is_nearer(primary, edge.a, edge.b) { (edge.b, edge.a) } else { (edge.a, edge.b) }
+
+  // A self-loop gets no nearer, though one that costs 0 would pass the next test.
+  if from == to { return none }
+
+  // The path over this edge is dearer than the node's cheapest.
   rest = primary.lengths[to]
-  if from == to or primary.lengths[from].cost != rest.cost + edge.cost { return none }
+  if primary.lengths[from].cost != rest.cost + edge.cost { return none }
+
+  // Neither the root nor an unconnected node lists a hop. Unconnected nodes all have a length of 0,
+  // so an edge between them that costs 0 has passed the last test.
   if primary.next[from] is none { return none }
   Entry { from: u32(from), hops_left: u32(rest.hops), node: u32(to), edge: u32(number) }
 }

@@ -5,7 +5,7 @@
 part proofs/shortest
 
 import graph
-import ./links { are_links_of }
+import ./links { are_links_of, edge_costs_of }
 import ./network { Edge, Hop, cost_of, crosses, leads, max_cost, max_count }
 import ./tree { Tree, adds_costs }
 
@@ -16,7 +16,7 @@ pub fn shortest_tree(links: graph.Network, edges: [Edge], root: Size) -> Tree {
   claim never panics
   claim terminates
 
-  edge_costs = edges.map(edge => edge.cost)
+  edge_costs = edge_costs_of(edges)
   var search = Search.new(links.graph.node_count, proof_only(edges), root)
   while search.settle_nearest() is some(node) {
     invariant search.costs.size == links.graph.node_count
