@@ -1,7 +1,8 @@
 # redblue
-Gives every node of a network two next hops toward a root, a red one and a blue one, whose paths share no point of failure unless the network makes that unavoidable. When a link or a node breaks, a packet can switch to the color that survives, with no new routes to compute. Until then it can take the cheapest path, since each node also gets a primary hop, and a color that's ready for when that hop fails.
+When part of a network breaks, there may be no time to compute new routes. This package computes them beforehand, toward one node called the *root*. It gives every node a red path and a blue path to the root, which share no node or edge unless the network makes that unavoidable. A packet takes the cheapest path until it meets a failure, and then switches to a color that avoids it.
 
-Add it to your project with `stet add PATH/TO/redblue net/redblue`.
+## Getting started
+Add the package to your project with `stet add PATH/TO/redblue net/redblue`. Then give `Trees.new` your network, and ask the result about any node:
 
 ```stet
 import net/redblue { Edge, Trees }
@@ -26,10 +27,43 @@ fn main() {
 }
 ```
 
-Once a packet takes a color, it has to stay on that color all the way to the root. examples/backbone.stet is a longer example.
+examples/backbone.stet is a longer program of this kind.
 
-## In a router
-Only the router next to a failure notices it, and it can't tell whether the edge or the neighbor died. So it fills in its table beforehand, from its own list of the edges:
+## Terms
+- An *edge* joins two nodes in both directions, and costs 1 unless you say otherwise. Edges may be parallel, or be *self-loops*, which join a node to itself. An edge's number is always its place among the edges that you gave, which `trees.edges` returns unchanged.
+- A *hop* is one step of a path: an edge, and the node that it leads to. A path's *length* is its number of hops and its cost.
+- A node is *connected* if it has a path to the root while nothing has failed.
+- A *color* is `:red` or `:blue`. Each node has one next hop in each color, and those hops make up that color's tree.
+- A *failure* is `:node(n)` or `:edge(e)`. It *blocks* a hop over that edge or to that node. A node's color *survives* a failure that isn't on its path.
+- A *detour* is a node's whole path on a color that survives. Its *extra cost* is how much more it costs than the node's cheapest path did.
+- A *primary hop* begins one of a node's cheapest paths. Each node has a *list* of them, and its *primary path* takes the first hop in each list on the way.
+- A node's *repair* is the color that it switches a packet to when its primary hops are blocked.
+
+## Calls
+| Call | What it returns |
+|-|-|
+| `Trees.new(node_count, edges, root)` | The value that answers the other calls. It fails with a `Problem` if there are more than 2^30 nodes or edges, if the root isn't a node, or if an edge's end isn't one. It reports the first problem in that order, and the first bad edge. |
+| `has(failure)` | Whether that node or edge exists. Its number can be any Int. |
+| `is_connected(node)` | Whether the node is connected. If it isn't, it has no hops, paths, lengths or costs. |
+| `next_hop(node, color)` | The node's hop in that color. The root has none. |
+| `path(node, color)`, `length(node, color)` | That color's hops to the root, and their length. |
+| `survives(node, color, failure)` | Whether that color survives. |
+| `survivors(node, failure)` | `:both`, `:only(color)` or `:neither`. |
+| `detour(node, failure)` | The `color`, `length` and `extra_cost` of the cheaper detour, which is red on a tie. It's none if the node has no path left. |
+| `shortest_cost(node)` | The cost of the cheapest path, which needn't follow either color. |
+| `primary_hops(node)` | The node's list, which is empty at the root. It has every hop whose edge's cost, plus its next node's `shortest_cost`, is the node's own, except as below. Parallel edges are separate hops. They're ordered by the fewest hops on the next node's primary path, then the lowest next node, then the lowest edge number. |
+| `primary_hop(node)` | The first hop in that list, if there is one. |
+| `primary_path(node)`, `primary_length(node)` | The primary path's hops, and their length. |
+| `repair(node)` | The repair's `color`, what it `guards`, its `length` and its `extra_cost`. It's the `detour` around the next node of `primary_hop`, and guards the `:node`. Failing that, it's the one around that hop's edge, and guards the `:edge` alone. It's none if there's neither, or no primary hop. |
+| `trip(start, failure)` | What happens to one packet: the `hops` that it took, their `length`, the node and color of its `switch` if it made one, and its `outcome`, which is `:arrived(extra_cost)` or `:dropped(node)`. From the failed node or an unconnected one, it's dropped at once. |
+| `impact(failure)` | What happens to a packet from each node. `rerouted` counts the trips that switch and arrive, and `greatest_extra_cost` is the greatest among them, or 0. `cut_off` counts those that are dropped, apart from the failed node's and those of unconnected nodes. |
+
+An edge that costs 0 is on a cheapest path in both directions. So that no packet can loop, it's only listed by the end whose primary path has more hops, or by the higher node if those tie. A self-loop is never listed.
+
+Asking about a node or an edge that doesn't exist panics, so test a number from outside with `has` first.
+
+## Forwarding a packet
+Each node has a *router*, which is your code that forwards packets. Only a router next to a failure notices it, and it can't tell whether the edge or the neighbor died. So it fills in a *table* of its hops and its repair beforehand. This one keeps only its first primary hop:
 
 ```stet
 import net/redblue { Color, Edge, Hop, Trees }
@@ -53,18 +87,20 @@ fn main() {
 }
 ```
 
-A packet starts with no color, and takes primary hops. If one is blocked, because its edge or its next node has failed, and the router has no other to try (see "Sharing traffic"), it marks the packet with its repair's color. From there on, every router sends it by that color's hop, even back through nodes that it has seen. A router drops it if there's no repair, or if its color is blocked. It never switches twice.
+A packet starts with no color, and each router but the root's forwards it like this:
+1. If the packet has no color, the router picks any hop from its list, and sends it by that.
+2. If that hop is blocked, it takes the first hop in its list that isn't.
+3. If they're all blocked, it marks the packet with its repair's color, or drops it if there's no repair.
+4. If the packet has a color, the router sends it by that color's hop, even back to a node that it has seen. If that hop is blocked, it drops the packet. **A packet keeps its color all the way to the root.**
 
-That gets a packet past any single failure, if its node still has a way to the root. **Nothing is promised for two failures at once.**
+That gets a packet past any single failure, if its node still has a path to the root. **Nothing is promised for two failures at once.**
 
-**A repair can take very many hops, even if its `extra_cost` is 0,** so a packet's hop limit could drop it. On a 64 by 64 grid where every edge costs 0 and the root is node 4095, node 4093's repair has 250 hops, where 4 would do. To count them, read the repair's `length.hops`, which runs from the node that switches to the root, and add the hops that the packet took to get to that node. `trip(start, failure).length.hops` is that total, if routers use only their first hop. If they share traffic it can be more, since equally cheap paths can differ in hops, but it's never more than twice the node count.
+A simpler router may use only its first hop, or try just its pick and then its first hop, and all these kinds may be mixed. But **a router has to try its first hop before its repair,** since the repair is chosen for that hop, and may lead into a failure that blocks another.
 
-If each router computes the trees for itself, they have to share the node count, the nodes' numbers, the root, and which edges there are at what costs. Each may list the edges in any order, and with either end first. Every list gets the trees of its *sorted form*, which has the lower node first in each edge, and is ordered by lower node, then higher node, then cost. Earlier versions didn't sort, so a router that still runs one has to be given that form. When the network changes, routers have to change over as "Changing the network" says, or packets can loop.
+**`trip` and `impact` describe routers that use only their first hop.** So they don't count traffic over the other hops, and can report a switch that a router with another working hop wouldn't make.
 
-An edge's number is always its place in your own list, which `trees.edges` gives back unchanged. So it needn't mean the same edge to another router. Edges that are alike in ends and cost can only be told apart by their order, which the sorted form keeps. Routers that list those differently still send packets through the same nodes, but can disagree on which of them a color takes, and so on which color survives when one fails.
-
-## Sharing traffic
-Where several hops are equally cheap, `primary_hops` lists them all, and a router may send each packet that has no color by any of them. Picking by the flow's number keeps a flow's packets together:
+### Picking a hop
+Picking different hops shares the traffic among equally cheap paths. A *flow* is a stream of packets that should stay together, so pick by the flow's number:
 
 ```stet
 import net/redblue { Edge, Hop, Trees }
@@ -88,26 +124,27 @@ fn main() {
 
 Routers that all pick by the same number make the same choices, which can leave edges idle farther on. To avoid that, hash the flow's number together with the router's own. `pick` takes any 64-bit hash.
 
-**If the picked hop is blocked, the router takes the first hop in its list that isn't, and only switches to its repair if they all are.** "A whole router" shows how. Such routers may be mixed with those that use only their first hop, and with those that try just their pick and then their first hop before they repair.
+## Keeping routers in agreement
+If each router builds the trees for itself, they have to share the node count, the nodes' numbers, the root, and which edges there are at what costs. Each may give the edges in any order and with either end first, so an edge's number needn't mean the same edge to another router.
 
-The first hop is always `primary_hop`, which primary paths and repairs go by. **Trips and impacts describe routers that use only their first hop.** So `trip` and `impact` don't count the traffic that's sent over the others, and can report a switch that a router with another working hop wouldn't make.
+They agree because the package works on the edges' *sorted form*, which has the lower node first in each edge, and is ordered by lower node, then higher node, then cost. Earlier versions didn't sort, so a router that still runs one has to be given that form.
 
-An edge that costs 0 is on a cheapest path in both directions. So that no packet can loop, it's only listed by the end whose primary path has more hops, or by the higher node if those tie. A self-loop is never listed.
+Edges are *alike* if they have the same ends and cost. They can only be told apart by their order, which the sorted form keeps. Routers that order them differently still send packets through the same nodes, but can disagree on which of those edges a color takes. So a color that survives by one router's `survives` or `detour` may cross the failed edge at another.
 
-## Changing the network
+### Changing the network
 **Packets can loop forever if some routers forward them by a new network and others by the old one.** On a ring where one edge is down, it only takes one router that has rebuilt without that edge. A changed cost can do it too, even if it moves no primary hop.
 
-So number each *generation* of the network, and never use a number for two different networks. **A packet carries the generation that it began with, and every router forwards it by that generation's table alone, or drops it if it has no such table.** Routers then change over in three steps:
+So number each version, or *generation*, of the network, and never use a number for two different networks. **A packet carries the generation that it began with, and every router forwards it by that generation's table alone, or drops it if it has no such table.** Routers then make a *changeover* in three steps:
 1. They all build the new table, and keep the old one.
 2. Once all have built it, each begins new packets with the new one, in its own time.
 3. Once no packet uses the old table, they discard it.
 
 However far each router has got, no packet goes around forever. If every router has the table for a packet's generation, that packet arrives after any single failure that leaves its node connected in that generation.
 
-**An edge that has been taken out counts as the old generation's one failure.** So a packet of that generation may be dropped if a second edge is taken out, or anything else fails. A node that has been taken out counts in the same way.
+**An edge or a node that has been taken out counts as the old generation's one failure.** So a packet of that generation may be dropped if a second one is taken out, or anything else fails.
 
 ## A whole router
-This one shares its traffic, and changes over to a new network:
+This one puts it all together. It picks hops by flow, repairs, and changes over to a new network:
 
 ```stet
 import net/redblue { Color, Edge, Hop, Trees }
@@ -202,30 +239,21 @@ fn main() {
 }
 ```
 
-## Calls
-| Call | What it returns |
-|-|-|
-| `Trees.new(node_count, edges, root)` | Both trees. It fails if the root or an edge's end isn't a node, or there are more than 2^30 nodes or edges. |
-| `next_hop(node, color)` | The next node, and the edge to it. The root has none. |
-| `path(node, color)` | Every hop to the root. |
-| `length(node, color)` | That path's number of hops, and its cost. |
-| `shortest_cost(node)` | The cost of the cheapest path, which needn't follow either color. |
-| `is_connected(node)` | Whether the node has any path to the root. If not, the four calls above return none. |
-| `has(failure)` | Whether that node or edge exists. Its number can be any Int. |
-| `survives(node, color, failure)` | Whether that color still reaches the root. |
-| `survivors(node, failure)` | `:both`, `:only(color)` or `:neither`. |
-| `detour(node, failure)` | The cheaper color that survives, its length, and how much more it costs than `shortest_cost`. It's none if the node is cut off. |
-| `primary_hop(node)` | The first hop of the cheapest path. Ties go to the fewest hops, then the lowest next node, then the earliest edge in your list. The root and unconnected nodes have none. |
-| `primary_hops(node)` | Every hop whose edge's cost, plus its next node's `shortest_cost`, is the node's own, but only one way over an edge that costs 0. They're ordered by the fewest hops on the next node's primary path, then the lowest next node, then the earliest edge in your list. Parallel edges are separate hops. It's empty for the root and unconnected nodes. |
-| `primary_path(node)`, `primary_length(node)` | Each `primary_hop` on the way to the root, and that path's length, as for a color. |
-| `repair(node)` | The `color` to switch to when the primary hop stops working, what it `guards`, its `length` and its `extra_cost`. It guards the `:node` if a color avoids that hop's next node, or else the `:edge` alone if one avoids that. Of two that would do, it's the cheaper, or red on a tie. It's none if neither would, or there's no primary hop. |
-| `trip(start, failure)` | What happens to a packet, if routers use only their first hop: the `hops` that it took, their `length`, the node and color of its `switch` if it made one, and its `outcome`, which is `:arrived(extra_cost)` or `:dropped(node)`. From the failed node or an unconnected one, it's dropped at once. |
-| `impact(failure)` | How many nodes are `rerouted`, since their trips switch and arrive, and the `greatest_extra_cost` among them, or 0. Also how many are `cut_off`, since their trips are dropped, apart from the failed node and those that were never connected. |
+## Limits
+### Long detours
+Most detours are short, but there's no bound, and one can cost many times as much as the best path around the failure.
 
-A color is `:red` or `:blue`, and a failure is `:node(n)` or `:edge(e)`. Edges are undirected and cost 1 unless you say otherwise. They may be parallel, or join a node to itself. Asking about a node or an edge that doesn't exist panics, so test a number from outside first, with `has(:node(n))` or `has(:edge(e))`.
+**A repair can take very many hops, even if its `extra_cost` is 0,** so a packet's hop limit could drop it. On a 64 by 64 grid where every edge costs 0 and the root is node 4095, node 4093's repair has 250 hops, where 4 would do.
 
-## Ruling out panics
-**A program that says `must not panic` can't be released if it calls this package.** Stet says "`new` may panic", since that line counts the package's guards and `panic` calls, even those that its claims prove can't fail. Write `must only panic explicitly` instead, and put `claim never panics` on your own function. That claim covers the package's code too, and a release proves it:
+To count a packet's hops, add those that it took to the node where it switched to that node's `repair(node).length.hops`. `trip(start, failure).length.hops` is that total. If routers share traffic it can be more, since equally cheap paths can differ in hops, but it's never more than twice the node count.
+
+### Time and memory
+Building takes O(m log m) time for m edges, plus linear time in the nodes. After that, `path`, `primary_path`, `primary_hops` and `trip` take time in proportion to their hops, and every other call takes constant time.
+
+For a million nodes, building takes 1 to 2 seconds on a grid, and 5 to 9 on a random network of three million edges, depending on the machine. It needs up to 0.6 GB. bench/main.stet times it on yours. Even a node with no edges takes about 100 bytes, so put a limit of your own on a node count from outside.
+
+### Ruling out panics
+**A program that says `must not panic` can't be released if it calls this package.** Stet says "`new` may panic", since that line counts the package's run-time checks and `panic` calls, even those that are proved never to fail. Write `must only panic explicitly` instead, and put `claim never panics` on your own function. That claim covers the package's code too, and a release proves it:
 
 ```stet
 must only panic explicitly
@@ -249,62 +277,62 @@ fn main() {
 }
 ```
 
-## How it works
-The edges are first put in sorted form (sorting.stet). The network is then built up from ears, which are paths whose two ends touch the part that's already built (ears.stet). Each ear's nodes go into one order, between its ends. Red hops go down that order and blue hops go up. Ears are cut from the tree of shortest paths, cheapest first, and each node then takes its cheapest hop in each direction. That keeps most detours short, but there's no bound, and one can be many times as long as the best way around the failure.
-
-Primary hops come from a breadth-first search over the hops that are on cheapest paths (primary.stet). Each edge is in at most one node's list of them, and one sort puts all the lists in order (sharing.stet). An impact adds up the parts of that tree that hang from the blocked hops (impacts.stet).
-
-Building takes O(m log m) time for m edges, plus linear time in the nodes. For a million nodes, bench/main.stet measures about a second on a grid, and 6 on a random network of three million edges, in 0.6 GB. Even a node with no edges takes about 100 bytes, so put a limit of your own on a node count from outside. After building, `path`, `primary_path`, `primary_hops` and `trip` take time in proportion to their hops, and every other call takes constant time.
-
 ## What's proved
-These hold for every network of up to 2^30 nodes and edges, with edge costs from 0 to 2^32 - 1. The claims are in redblue.stet and rules/.
+These hold for every network of up to 2^30 nodes and edges, with edge costs from 0 to 2^32 - 1. Each heading names the files that have its claims.
 
-**Calls**
-- `Trees.new` always ends, and never panics (but see "Ruling out panics"). It fails only for the reasons in the table, and reports the size first, then the root, and then the first bad edge.
-- Every other call in the table ends, and doesn't panic if its nodes and edges exist. `has` says exactly which do, and never panics.
-- The edges that you read back are those that you gave, and the edge numbers in hops, paths and failures are places in that list.
+**Calls** (redblue.stet and rules/no_panics.stet)
+- `Trees.new` always ends, never panics, and fails just as "Calls" says.
+- Every other call ends, and doesn't panic if its nodes and edges exist. `has` says exactly which do, and never panics.
+- The edges that you read back are those that you gave, and the edge numbers in hops, paths and failures are places among them.
 
-**Colors**
-- Every node that has a path to the root gets both colors, and following either reaches the root, over real edges and without a loop.
+**Colors** (rules/colors.stet)
+- Every connected node gets both colors, and following either reaches the root, over real edges and without a loop.
 - A node's red and blue paths share only nodes and edges that all its paths to the root must use.
 - A color is said to survive exactly when its path avoids the failure.
-- After any single failure, every node that's still connected has a working color. `detour` returns the cheaper one, or red if they cost the same.
-- The hops and cost that are reported for a color or a detour are those of its path. A detour's `extra_cost` is its cost minus `shortest_cost`, and is never negative.
+- After any single failure, every node that still has a path to the root has a color that survives, and `detour` chooses as "Calls" says.
+- The length of a color or a detour is that of its path. A detour's extra cost is true, and never negative.
 
-**Cheapest paths**
+**Cheapest paths** (rules/primary_hops.stet)
 - `shortest_cost` is the cost of a real path to the root, and no path costs less.
-- The primary path reaches the root at that cost, without a loop, and `primary_length` is its length. Ties are broken as the table says.
-- `primary_hops` has just the hops that the table and "Sharing traffic" describe, each once and in the table's order. Each is over a real edge and begins a cheapest path, and the first is `primary_hop`.
-- While nothing has failed, a packet reaches the root at the cheapest cost and without a loop, whichever of those hops each node picks.
+- The primary path reaches the root at that cost, without a loop, and `primary_length` is its length. No path of that cost has fewer hops.
+- A node's list has just the hops that "Calls" describes, each once and in that order. Each is over a real edge and begins a cheapest path, and the first is `primary_hop`.
+- While nothing has failed, a packet reaches the root at the cheapest cost and without a loop, whichever hop each node picks from its list.
 
-**Failures**
-- A repair is the `detour` around the primary hop's next node, which avoids that hop's edge too. If there's no such detour, it's the one around the edge alone.
-- A trip follows each node's first primary hop and then the repair, as "In a router" says. Its hops are real and never touch the failure, and its length and outcome are those of its hops.
-- After any single failure, a packet from any node that's still connected arrives, without touching the failure. That's so whichever of its `primary_hops` each node picks.
+**Failures** (rules/trips.stet)
+- A repair is the detour that "Calls" says, and one that guards the next node avoids the edge to it too.
+- A trip follows each node's first primary hop and then the repair. Its hops are real and never touch the failure, and its length and outcome are those of its hops. It arrives if its node still has a path to the root.
 - An impact is exactly what the trips from all the nodes add up to.
 
-**Routers that each list the same network in their own way**
-- They give a node the same next node in each color, and for its primary hop, over edges that are alike in ends and cost. Its `primary_hops` have the same next nodes, in the same order.
+**Routers, however each orders the edges** (rules/routers.stet)
+- They give a node the same next node in each color, and for its `primary_hop`, over edges that are alike. Its lists have the same next nodes, in the same order.
 - A packet that follows one color from router to router reaches the root without a loop.
-- After any single failure, a packet from any node that's still connected arrives without touching the failure, whichever of its `primary_hops` each router picks, and whichever routers try their whole list before they repair. That's so even if they order alike edges differently.
+- After any single failure, a packet from any node that still has a path arrives without touching the failure. That's so whichever hop each router picks, whichever routers try their whole list before they repair, and even if they order alike edges differently.
+- In a changeover, a packet that's forwarded only by its own generation's tables takes at most twice as many hops as that generation has nodes. That's so whichever tables each router has, whatever it picks, and however many things have failed, so long as that generation's tables are all of the same network.
 
-**Routers that are changing over**
-- A packet that's forwarded only by its own generation's tables takes at most twice as many hops as that generation has nodes, so it can't go around forever. That's so whichever tables each router has, whatever it picks, and however many things have failed, so long as those tables are all of the same network.
+The proofs don't cover your routers' own code, so a packet is only proved to arrive if they all run this version, and forward it as this page says. Nor do they cover time, or running out of memory. They take Stet's own libraries, such as its heap and the graph package, at their word.
 
-**What the proofs leave out**
-- Your routers' own code. A packet is only proved to arrive if they all run this version, and forward it as "In a router" and "Sharing traffic" say. So when a picked hop is blocked, a router has to try at least its first hop before its repair, which may lead into the same failure.
-- What one router says of another's edges. If they order alike edges differently, a color that survives by one's `survives` or `detour` may cross the failed edge at the other.
-- Time, and running out of memory.
-- Stet's own libraries, such as its heap and the graph package, which the proofs take at their word.
-
-`Trees.new` also checks the red and blue hops on every call (soundness.stet), but not its other answers. That check is proved to pass, and stays for the sake of builds that skip the proofs.
+`Trees.new` also checks the red and blue hops on every call, but not its other answers. That check is proved to pass, and stays for the sake of builds that skip the proofs.
 
 ## What's only tested
-- That a packet arrives during a changeover. While every router has its generation's table, the proofs above apply to that generation, but no claim follows the three steps. examples/changeovers.tests runs them on random changes, with packets under way.
-- This page's examples, and that "A whole router" only repairs when every hop in its list is blocked. They're the programs in examples/, and test/readme.sh checks that they match. test/release.sh releases a program that rules out panics.
-- That building takes O(m log m) time, and how long the other calls take. test/growth.sh counts the work on nine shapes of network, at two sizes each, and test/large.stet runs networks of a million nodes.
-- Which trees you get, of the many that would keep the rules. tests/agreement.tests pins them for grids, wheels and other networks with many ties, so that a change can't make two versions disagree unnoticed. tests/sorted_form.tests checks that a list gets the same hops and detours as its sorted form, even where edges are alike.
-- That detours are short, on grids and a wheel.
-- The wording of a `Problem`.
+- That a packet arrives during a changeover is only tested, since no claim follows the three steps. While every router has its generation's table, the proofs above apply to that generation. examples/changeovers.tests runs the steps on random changes, with packets under way.
+- This page's examples are tested, including that "A whole router" only repairs when its whole list is blocked. test/readme.sh checks that they match the programs in examples/, and test/release.sh releases the one that rules out panics.
+- How the time grows is tested by test/growth.sh, which counts the work on nine shapes of network, at two sizes each. test/large.stet runs networks of a million nodes.
+- Many different trees would keep the rules. tests/agreement.tests pins which you get, on networks with many ties, so that a change can't make two versions disagree unnoticed. tests/sorted_form.tests checks that edges get the same hops and detours as their sorted form, even where they're alike.
+- Detours are tested to be short on grids and a wheel, and a `Problem`'s wording is tested too.
 
-The tests also compare every answer with a plain search after each possible failure, on all simple networks of up to five nodes and on larger random ones.
+The tests also compare every answer with a slow, plain search (tests/model.tests) after each possible failure. They do so on all networks of up to five nodes that have no parallel edges or self-loops, and on larger random ones.
+
+## Working on the package
+`Trees.new` puts the edges in sorted form (sorting.stet), and chooses the hops for that form (layout.stet). It builds the network up from *ears*, which are paths whose two ends touch the part that's already built (ears.stet). Each ear's nodes go into one order, between its ends. Red hops go down that order and blue hops go up. To keep detours short, ears are cut from the tree of cheapest paths, cheapest first, and each node then takes its cheapest hop in each direction (shortcuts.stet). soundness.stet checks the result.
+
+Primary paths come from a breadth-first search over the hops that are on cheapest paths (primary.stet). Each edge is in at most one node's list, and one sort puts all the lists in order (sharing.stet). An impact adds up the parts of the primary paths' tree that hang from the blocked hops (impacts.stet).
+
+| Where | What's there |
+|-|-|
+| redblue.stet | The public calls. The other modules beside it are private, and x.tests tests x.stet. |
+| rules/ | The claims about the public calls, by subject. proved.stet only makes Stet prove rules/no_panics.stet. |
+| proofs/ | The lemmas. Those behind x.stet are in proofs/x.stet. |
+| tests/ | Tests of the whole package, and the helpers that tests share. `stet test` runs them. |
+| test/ | Scripts, which Stet finds by this folder's name. Only `stet test --scripts` runs them. |
+| examples/ | Programs that use the package, and their tests. |
+| bench/ | The program that times it. |
