@@ -330,6 +330,7 @@ fn seat_ear(
   nodes = ear.nodes
   var red_cost = red_exit, blue_cost = blue_exit
   for at, edge in ear.edges {
+    // Blue starts with the cost of the whole ear, and the next loop takes it off edge by edge.
     invariant blue_cost
       == blue_exit + total_cost(edges, ear.edges, 0) - total_cost(edges, ear.edges, at)
 

@@ -58,6 +58,7 @@ fn choose_next_hop(
   var seat = seats[node] else panic("a node with a rank has a seat")
   var best = next_hop_by(edges, seats, seat.gate, seat.next(color).hop, color)
   for at, neighbor in links.successors(node) {
+    // The best hop so far is always a safe one.
     invariant is_choice(edges, seats, node, seat, best.hop, color)
     invariant 0 <= best.cost <= (turn(seats, seat, color) + 1) * max_cost
 

@@ -86,7 +86,7 @@ proof fn ends_enter_together(tree: Tree, edges: [Edge], root: Int, seats: [Seat?
 
   // Both paths lead to the root, so both of those nodes are built.
   route_reaches_root(tree, edges, root, a)
-  route_reaches_root(tree, edges, root, b)
+  route_reaches_root(tree, edges, root, b)  // The same goes for the other end.
   first_built_is_first(tree, root, seats, a, root)
   first_built_is_first(tree, root, seats, b, root)
 

@@ -36,7 +36,7 @@ pub proof fn lists_are_right(lists: HopLists, primary: Tree, edges: [Edge], node
   } by {
     // Both entries are this node's, so they're sorted as their hops should be.
     listed_hop_belongs(lists, primary, edges, node, at)
-    listed_hop_belongs(lists, primary, edges, node, later)
+    listed_hop_belongs(lists, primary, edges, node, later)  // The same goes for the later one.
   }
 }
 

@@ -81,6 +81,7 @@ pub proof fn renumbered_tree_is_primary(
       and wins_tie(after, edges[number].a, edges[number].b, number, edges[number].cost)
       and wins_tie(after, edges[number].b, edges[number].a, number, edges[number].cost)
   } by {
+    // This is for a hop from the lower end.
     tie_is_still_won(edges, sorted, root, before, after, at, sorted.edges[at].a, sorted.edges[at].b)
 
     // The same goes for the other direction.

@@ -124,8 +124,6 @@ proof fn bridge_is_unavoidable(plan: Plan, from: Int, hops: [Hop], node: Int, ed
   decreases hops.size
 
   if hops.first() is some(hop) and hop.edge != edge {
-    if from == node { prove plan.is_behind(hop.node, node) }
-
     bridge_is_unavoidable(plan, hop.node, hops[1..], node, edge)
   }
 }

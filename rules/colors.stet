@@ -177,6 +177,8 @@ pub proof fn some_failures_leave_no_color(trees: Trees, node: Size, failure: Fai
     soundness.color_reaches_root(trees.plan(), :red, node)
     soundness.color_reaches_root(trees.plan(), :blue, node)
     soundness.path_ends_at_root(trees.edges, node, trees.red.route(node), trees.root)
+
+    // The same goes for blue.
     soundness.path_ends_at_root(trees.edges, node, trees.blue.route(node), trees.root)
   }
 }

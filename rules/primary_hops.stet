@@ -121,7 +121,7 @@ pub proof fn a_list_is_in_order(trees: Trees, node: Size, at: Size, later: Size)
     < (primary_hop_count(trees, other.node), other.node, other.edge)
 
   sharing.lists_are_right(trees.hop_lists, trees.primary, trees.edges, node)
-  primary_tree_has_the_connected_nodes(trees, one.node)
+  primary_tree_has_the_connected_nodes(trees, one.node)    // So its hop count is its depth.
   primary_tree_has_the_connected_nodes(trees, other.node)  // The same goes for the later hop.
 }
 

@@ -33,6 +33,8 @@ pub proof fn routers_agree(one: Trees, other: Trees, node: Size, color: Color) {
   prove are_renumbered(seats, other.seats, other.sorted.numbers)
   if seats[node] is some(seat) {
     place = seat.next(color).hop.edge
+
+    // This router's edge is at that place in the sorted form.
     prove one.next_hop(node, color)?.edge == one.sorted.numbers.get(place)
 
     // The other router's edge has the same place in the sorted form.

@@ -147,6 +147,7 @@ pub proof fn an_impact_adds_up_the_trips(trees: Trees, failure: Failure) {
     trip_is_tallied(trees, node, failure)
   }
 
+  // So both counts are those of the tally.
   count_same(
     nodes,
     node => rerouting_cost(trees, node, failure) is not none,

@@ -39,7 +39,7 @@ proof fn alike_twins_keep_their_order(one: Trees, other: Trees, edge: Size, late
   prove one.sorted.numbers.has(edge) and one.sorted.numbers.has(later)
   if one.sorted.numbers.find_where(number => number == edge) is some(place)
       and one.sorted.numbers.find_where(number => number == later) is some(later_place) {
-    prove one.sorted.edges[place] == one.sorted.edges[later_place]
+    prove one.sorted.edges[place] == one.sorted.edges[later_place]  // They're alike.
     prove place < later_place  // Alike edges are sorted by their numbers.
   }
 }
