@@ -139,12 +139,10 @@ So number each version, or *generation*, of the network, and never use a number 
 2. Once all have built it, each begins new packets with the new one, in its own time.
 3. Once no packet uses the old table, they discard it.
 
-However far each router has got, no packet goes around forever. If every router has the table for a packet's generation, that packet arrives after any single failure that leaves its node connected in that generation.
-
-**An edge or a node that has been taken out counts as the old generation's one failure.** So a packet of that generation may be dropped if a second one is taken out, or anything else fails.
+No packet then goes around forever. If every router has the table for a packet's generation, it arrives after any single failure that leaves its node a path in that generation. **An edge or a node that has been taken out counts as the old generation's one failure.** So a packet of that generation may be dropped if a second one is taken out, or anything else fails.
 
 ## A whole router
-This one puts it all together. It picks hops by flow, repairs, and changes over to a new network:
+This one picks hops by flow, repairs, and changes over to a new network:
 
 ```stet
 import net/redblue { Color, Edge, Hop, Trees }
@@ -278,7 +276,7 @@ fn main() {
 ```
 
 ## What's proved
-These hold for every network of up to 2^30 nodes and edges, with edge costs from 0 to 2^32 - 1. Each heading names the files that have its claims.
+These hold for every network of up to 2^30 nodes and edges, with edge costs from 0 to 2^32 - 1.
 
 **Calls** (redblue.stet and rules/no_panics.stet)
 - `Trees.new` always ends, never panics, and fails just as "Calls" says.
@@ -314,7 +312,7 @@ The proofs don't cover your routers' own code, so a packet is only proved to arr
 `Trees.new` also checks the red and blue hops on every call, but not its other answers. That check is proved to pass, and stays for the sake of builds that skip the proofs.
 
 ## What's only tested
-- That a packet arrives during a changeover is only tested, since no claim follows the three steps. While every router has its generation's table, the proofs above apply to that generation. examples/changeovers.tests runs the steps on random changes, with packets under way.
+- A packet's arrival during a changeover is only tested, since no claim follows the three steps. While every router has its generation's table, the proofs above apply to that generation. examples/changeovers.tests runs the steps on random changes, with packets under way.
 - This page's examples are tested, including that "A whole router" only repairs when its whole list is blocked. test/readme.sh checks that they match the programs in examples/, and test/release.sh releases the one that rules out panics.
 - How the time grows is tested by test/growth.sh, which counts the work on nine shapes of network, at two sizes each. test/large.stet runs networks of a million nodes.
 - Many different trees would keep the rules. tests/agreement.tests pins which you get, on networks with many ties, so that a change can't make two versions disagree unnoticed. tests/sorted_form.tests checks that edges get the same hops and detours as their sorted form, even where they're alike.
@@ -323,9 +321,7 @@ The proofs don't cover your routers' own code, so a packet is only proved to arr
 The tests also compare every answer with a slow, plain search (tests/model.tests) after each possible failure. They do so on all networks of up to five nodes that have no parallel edges or self-loops, and on larger random ones.
 
 ## Working on the package
-`Trees.new` puts the edges in sorted form (sorting.stet), and chooses the hops for that form (layout.stet). It builds the network up from *ears*, which are paths whose two ends touch the part that's already built (ears.stet). Each ear's nodes go into one order, between its ends. Red hops go down that order and blue hops go up. To keep detours short, ears are cut from the tree of cheapest paths, cheapest first, and each node then takes its cheapest hop in each direction (shortcuts.stet). soundness.stet checks the result.
-
-Primary paths come from a breadth-first search over the hops that are on cheapest paths (primary.stet). Each edge is in at most one node's list, and one sort puts all the lists in order (sharing.stet). An impact adds up the parts of the primary paths' tree that hang from the blocked hops (impacts.stet).
+layout.stet's opening comment says how the trees are built, and each other module's says how it does its part.
 
 | Where | What's there |
 |-|-|

@@ -1,5 +1,11 @@
 // Every choice that shapes the trees: each node's seat, which has its red and blue hops, and its
-// primary hop. Routers agree because they all make these choices on the sorted form.
+// primary hop. Routers agree because they all make these choices on the sorted form (sorting.stet).
+//
+// The network is built up from ears, which are paths whose two ends touch the part that's already
+// built (ears.stet). Each ear's nodes go into one order, between its ends. Red hops go down that
+// order and blue hops go up (seats.stet). To keep detours short, ears are cut from the tree of
+// shortest paths, cheapest first, and each node then takes its cheapest hop in each direction
+// (shortcuts.stet). Primary hops come from a search of their own (primary.stet).
 import ./ears { seat_nodes }
 import ./links { links_of }
 import ./sorting { SortedForm, are_renumbered, is_sorted_form, renumber }

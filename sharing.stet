@@ -2,7 +2,8 @@
 //
 // An edge that costs 0 is on a cheapest path in both directions, so a packet could cross it back
 // and forth forever. A hop is therefore only listed if it leads to a node that's nearer the root:
-// by cost, then by the hops on its primary path, and then by its number.
+// by cost, then by the hops on its primary path, and then by its number. So each edge is in at most
+// one node's list, and one sort puts all the lists in order.
 part proofs/sharing
 
 import ./network { Edge, Hop, crosses, max_count }
